@@ -1,0 +1,71 @@
+// Stretches of whole minutes, as the timetable prints them.
+
+// Both ends belong to the span, so it may be a single instant.
+pub data Span { first: Int, last: Int } where first <= last
+
+pub spec fn Span.holds(self, inner: Span) -> Bool { @first <= inner.first and inner.last <= @last }
+
+// Whether each span ends before every later one begins.
+pub spec fn are_apart(spans: [Span]) -> Bool {
+  every j in 0..spans.size {
+    every i in 0..j { spans[i].last < spans[j].first }
+  }
+}
+
+// Whether one of the spans holds the whole of `inner`.
+pub spec fn covers(spans: [Span], inner: Span) -> Bool {
+  any span in spans { span.holds(inner) }
+}
+
+// Whether one of the spans holds the time that's `halves` half minutes after zero. Spans end on
+// whole minutes, so these times are enough to tell any two timetables apart.
+pub spec fn covers_half(spans: [Span], halves: i128) -> Bool {
+  any span in spans { 2 * span.first <= halves <= 2 * span.last }
+}
+
+// Puts spans in order, and joins those that overlap or share an end.
+pub fn merge(spans: [Span]) -> List<Span> {
+  claim are_apart(result)
+
+  // No time is lost.
+  claim every span in spans { covers(result, span) }
+
+  // No time is added, so a gap between two visits is never closed.
+  claim every halves: i128 {
+    if covers_half(result, halves) { covers_half(spans, halves) }
+  }
+
+  ordered = spans.sorted_by(span => span.first)
+  var merged = List<Span>()
+  for at, span in ordered {
+    invariant are_apart(merged)
+    invariant every done in ordered[..at] { covers(merged, done) }
+    invariant every halves: i128 {
+      if covers_half(merged, halves) { covers_half(ordered, halves) }
+    }
+
+    invariant every kept in merged {
+      every i in at..ordered.size { kept.first <= ordered[i].first }
+    }
+
+    if merged.last() is some(latest) and span.first <= latest.last {
+      merged[merged.size - 1] = Span { ..latest, last: max(latest.last, span.last) }
+    } else {
+      merged.push(span)
+    }
+  }
+
+  merged
+}
+
+// Returns the stretches of `whole` that lie between the spans, which must be merged and inside it.
+pub fn gaps(spans: [Span], whole: Span) -> List<Span> {
+  var found = List<Span>(), reached = whole.first
+  for span in spans {
+    if reached < span.first { found.push(Span { first: reached, last: span.first }) }
+    reached = span.last
+  }
+
+  if reached < whole.last { found.push(Span { first: reached, last: whole.last }) }
+  found
+}
