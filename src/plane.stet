@@ -1,0 +1,46 @@
+// Whole-number geometry on a flat map.
+
+pub data Point { x: Int, y: Int }
+
+// The difference of any two coordinates.
+pub type Distance = i128 where -0xffff_ffff_ffff_ffff <= it <= 0xffff_ffff_ffff_ffff
+
+pub data Offset { x: Distance, y: Distance }
+
+pub fn Point.offset_to(self, other: Point) -> Offset {
+  Offset { x: i128(other.x) - @x, y: i128(other.y) - @y }
+}
+
+// A straight line with both of its ends. They may be the same point, as they are for a town.
+pub data Segment { from: Point, to: Point }
+
+// Returns an offset at a right angle to the segment, which is zero if the segment is a point.
+pub fn Segment.normal(self) -> Offset {
+  Offset { x: i128(@from.y) - @to.y, y: i128(@to.x) - @from.x }
+}
+
+// An upright rectangle with its edges, for ruling out far things without exact arithmetic.
+pub data Bounds { left: i128, right: i128, bottom: i128, top: i128 }
+
+pub fn Segment.bounds(self) -> Bounds {
+  Bounds {
+    left: min(@from.x, @to.x),
+    right: max(@from.x, @to.x),
+    bottom: min(@from.y, @to.y),
+    top: max(@from.y, @to.y),
+  }
+}
+
+pub fn Bounds.overlaps(self, other: Bounds) -> Bool {
+  @left <= other.right and other.left <= @right and @bottom <= other.top and other.bottom <= @top
+}
+
+// Returns bounds for all the ground that these pass over, as they slide from one offset to another.
+pub fn Bounds.swept(self, from: Offset, to: Offset) -> Bounds {
+  Bounds {
+    left: @left + min(from.x, to.x),
+    right: @right + max(from.x, to.x),
+    bottom: @bottom + min(from.y, to.y),
+    top: @top + max(from.y, to.y),
+  }
+}
