@@ -25,6 +25,10 @@ pub fn touching(edge: Segment, slide: Slide, fixed: Segment) -> Window? {
   overlap_on(north, window, edge, slide, fixed)
 }
 
+pub fn touches_at_rest(a: Segment, b: Segment) -> Bool {
+  touching(a, Slide { from: no_offset, to: no_offset }, b) is not none
+}
+
 // Returns the part of `window` in which the two segments' shadows on `axis` overlap.
 fn overlap_on(
   axis: Offset,

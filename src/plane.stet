@@ -14,7 +14,9 @@ pub fn Point.offset_to(self, other: Point) -> Offset {
 // A straight line with both of its ends. They may be the same point, as they are for a town.
 pub data Segment { from: Point, to: Point }
 
-// Returns an offset at a right angle to the segment, which is zero if the segment is a point.
+pub fn Segment.dot(point: Point) -> Segment { Segment { from: point, to: point } }
+
+// Returns an offset at a right angle to the segment, toward its left. It's zero for a dot.
 pub fn Segment.normal(self) -> Offset {
   Offset { x: i128(@from.y) - @to.y, y: i128(@to.x) - @from.x }
 }
@@ -43,4 +45,27 @@ pub fn Bounds.swept(self, from: Offset, to: Offset) -> Bounds {
     bottom: @bottom + min(from.y, to.y),
     top: @top + max(from.y, to.y),
   }
+}
+
+// Returns the bounds of some segments, of which there must be at least one.
+pub fn bounds_around(segments: [Segment]) -> Bounds {
+  require not segments.is_empty()
+  claim every segment in segments { result.holds(segment.bounds()) }
+
+  var around = segments[0].bounds()
+  for segment in segments {
+    bounds = segment.bounds()
+    around = Bounds {
+      left: min(around.left, bounds.left),
+      right: max(around.right, bounds.right),
+      bottom: min(around.bottom, bounds.bottom),
+      top: max(around.top, bounds.top),
+    }
+  }
+
+  around
+}
+
+pub spec fn Bounds.holds(self, inner: Bounds) -> Bool {
+  @left <= inner.left and inner.right <= @right and @bottom <= inner.bottom and inner.top <= @top
 }

@@ -1,0 +1,77 @@
+// A storm's outline: a polygon that doesn't cross or touch itself.
+import big { Integer }
+import ./contact { Slide, touches_at_rest }
+import ./plane { Bounds, Point, Segment, bounds_around }
+import ./window { Fraction }
+
+pub type Outline { pub readonly edges: List<Segment>, pub readonly bounds: Bounds }
+  claim every edge in @edges { @bounds.holds(edge.bounds()) }
+
+pub type Flaw = too_few_corners | touches_itself(Segment, Segment)
+
+// The corners may run either way around. One that repeats the next is skipped, so the last may
+// repeat the first.
+pub fn Outline.new(corners: [Point]) -> Outline {
+  var edges = List<Segment>()
+  for at, from in corners {
+    to = corners[(at + 1) % corners.size]
+    if from != to { edges.push(Segment { from, to }) }
+  }
+
+  if edges.size < 3 { fail Flaw.too_few_corners }
+  if find_clash(edges) is some((a, b)) { fail Flaw.touches_itself(edges[a], edges[b]) }
+  Outline { bounds: bounds_around(edges), edges }
+}
+
+// Returns the positions of two edges that meet where they shouldn't, lowest first.
+fn find_clash(edges: [Segment]) -> (Int, Int)? {
+  // In order from west to east, an edge need only be tried with those that begin before it ends.
+  west_to_east = List.filled_by(edges.size, at => at).sorted_by(at => edges[at].bounds().left)
+  for rank, a in west_to_east {
+    for b in west_to_east[rank + 1..] {
+      if edges[b].bounds().left > edges[a].bounds().right { break }
+      if clashes(edges, a, b) { return (min(a, b), max(a, b)) }
+    }
+  }
+
+  none
+}
+
+fn clashes(edges: [Segment], a: Int, b: Int) -> Bool {
+  if (a + 1) % edges.size == b { return doubles_back(edges[a], edges[b]) }
+  if (b + 1) % edges.size == a { return doubles_back(edges[b], edges[a]) }
+  touches_at_rest(edges[a], edges[b])
+}
+
+// Whether an edge and the next share more than their corner.
+fn doubles_back(edge: Segment, next: Segment) -> Bool {
+  touches_at_rest(edge, Segment.dot(next.to)) or touches_at_rest(next, Segment.dot(edge.from))
+}
+
+// Whether `point` is inside the outline at an instant of a slide. If it's exactly on an edge, the
+// answer may be either.
+pub fn Outline.surrounds(self, point: Point, slide: Slide, instant: Fraction) -> Bool {
+  // Seen from the storm, it's the point that moves, the opposite way.
+  (start_x, end_x) = (point.x - slide.from.x, point.x - slide.to.x)
+  (start_y, end_y) = (point.y - slide.from.y, point.y - slide.to.y)
+
+  // A corner is a whole number, so it's beyond the point just when it's beyond the point's floor.
+  floor_x = instant.floor_between(start_x, end_x)
+  floor_y = instant.floor_between(start_y, end_y)
+
+  // A ray that goes east from a point inside crosses an odd number of edges.
+  crossings = @edges.count(edge => {
+    is_rising = edge.to.y > floor_y
+    if is_rising == (edge.from.y > floor_y) { return false }
+    if min(edge.from.x, edge.to.x) > floor_x { return true }
+    if max(edge.from.x, edge.to.x) <= floor_x { return false }
+
+    normal = edge.normal()
+    x = instant.between(start_x - edge.from.x, end_x - edge.from.x)
+    y = instant.between(start_y - edge.from.y, end_y - edge.from.y)
+    side = x.mul(Integer.from_i128(normal.x)).add(y.mul(Integer.from_i128(normal.y)))
+    is_rising == (side.sign() > 0)
+  })
+
+  crossings % 2 == 1
+}
