@@ -1,0 +1,33 @@
+// A storm's outline, and the track that it slides along.
+import ./contact { Slide }
+import ./outline { Outline }
+import ./plane { Point }
+import ./spans { Span }
+
+pub data TrackPoint { minute: Int, position: Point }
+
+pub type Track = List<TrackPoint>
+  where it.size >= 2 and every at in 1..it.size { it[at - 1].minute < it[at].minute }
+
+// The outline is drawn where the storm is at the track's first point.
+pub data Forecast { outline: Outline, track: Track }
+
+// The storm's move from one track point to the next. Its offsets are from where it was drawn.
+pub data Leg { minutes: Span, slide: Slide }
+
+pub fn Forecast.minutes(self) -> Span {
+  Span { first: @track[0].minute, last: @track[@track.size - 1].minute }
+}
+
+pub fn Forecast.leg_count(self) -> Int { @track.size - 1 }
+
+pub fn Forecast.leg(self, at: Int) -> Leg {
+  require 0 <= at < @leg_count()
+
+  origin = @track[0].position
+  (start, end) = (@track[at], @track[at + 1])
+  Leg {
+    minutes: Span { first: start.minute, last: end.minute },
+    slide: Slide { from: origin.offset_to(start.position), to: origin.offset_to(end.position) },
+  }
+}

@@ -1,0 +1,84 @@
+// When a storm is over a place.
+//
+// The times at which the storm's edge touches the place are solved for exactly. Between them, the
+// place is wholly inside the storm or wholly outside it, so one point at one instant tells which.
+// Each piece can be rounded as it's found, since pieces of one visit still touch afterward.
+import ./contact { Slide, touching }
+import ./forecast { Forecast, Leg }
+import ./outline { Outline }
+import ./places { Place }
+import ./plane { Offset, Segment, bounds_around }
+import ./spans { Span, gaps, merge }
+import ./window { Fraction }
+
+// A time as it's printed. It's open if the storm is over the place at that end of the track, so
+// that the real arrival may be earlier, or the real clearing later.
+pub data Time { minute: Int, is_open: Bool = false }
+
+pub data Visit { arrives: Time, clears: Time }
+
+// Returns the storm's visits to a place, in order.
+pub fn visits(forecast: Forecast, place: Place) -> List<Visit> {
+  whole = forecast.minutes()
+  first_offset = forecast.leg(0).slide.from
+  last_offset = forecast.leg(forecast.leg_count() - 1).slide.to
+
+  // Rounding can also put a time on the track's first or last minute, so that alone doesn't tell.
+  stormy_spans(forecast, place).map(span => Visit {
+    arrives: Time {
+      minute: span.first,
+      is_open: span.first == whole.first and is_over(forecast.outline, first_offset, place),
+    },
+    clears: Time {
+      minute: span.last,
+      is_open: span.last == whole.last and is_over(forecast.outline, last_offset, place),
+    },
+  })
+}
+
+fn stormy_spans(forecast: Forecast, place: Place) -> List<Span> {
+  bounds = bounds_around(place.segments)
+  var found = List<Span>()
+  for at in 0..forecast.leg_count() {
+    leg = forecast.leg(at)
+    if forecast.outline.bounds.swept(leg.slide.from, leg.slide.to).overlaps(bounds) {
+      found.append(spans_on_leg(forecast.outline, leg, place))
+    }
+  }
+
+  merge(found)
+}
+
+fn spans_on_leg(outline: Outline, leg: Leg, place: Place) -> List<Span> {
+  on_edge = merge(place.segments.flat_map(segment => edge_contacts(outline, leg, segment)))
+  inside = gaps(on_edge, leg.minutes).filter(gap => {
+    outline.surrounds(place.segments[0].from, leg.slide, half_a_minute_into(gap, leg.minutes))
+  })
+
+  on_edge + inside
+}
+
+// Returns a span for each edge of the outline that touches the segment during the leg.
+fn edge_contacts(outline: Outline, leg: Leg, segment: Segment) -> List<Span> {
+  if not outline.bounds.swept(leg.slide.from, leg.slide.to).overlaps(segment.bounds()) { return [] }
+
+  var found = List<Span>()
+  for edge in outline.edges {
+    if touching(edge, leg.slide, segment) is some(window) {
+      found.push(window.rounded_out(leg.minutes))
+    }
+  }
+
+  found
+}
+
+// An edge may touch the place at a gap's ends, but not half a minute in.
+fn half_a_minute_into(gap: Span, leg: Span) -> Fraction {
+  Fraction(2 * (i128(gap.first) - leg.first) + 1, 2 * (i128(leg.last) - leg.first))
+}
+
+// Whether the storm covers any of a place when it has moved by `offset`.
+fn is_over(outline: Outline, offset: Offset, place: Place) -> Bool {
+  standing = Leg { minutes: Span { first: 0, last: 1 }, slide: Slide { from: offset, to: offset } }
+  not spans_on_leg(outline, standing, place).is_empty()
+}
