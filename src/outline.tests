@@ -1,3 +1,6 @@
+import random
+import ./model { is_simple }
+import ./scenes { random_point }
 import ./contact { no_offset }
 import ./plane { Offset }
 
@@ -43,4 +46,15 @@ test "a point is placed exactly between whole-number positions" {
   slide = Slide { from: no_offset, to: Offset { x: 1, y: 0 } }
   expect not wedge.surrounds(Point { x: 1, y: 1 }, slide, Fraction(499, 1000))
   expect wedge.surrounds(Point { x: 1, y: 1 }, slide, Fraction(501, 1000))
+}
+
+test "an outline is refused just when the model says that it isn't simple" (seed: u64) {
+  var rng = random.new(seed)
+  for _ in 0..20 {
+    var corners = List.filled_by(3 + rng.below(4), _ => random_point(edit rng, 2))
+    corners.dedup()
+    if corners.first() == corners.last() { _ = corners.pop() }
+    is_accepted = (outline_of(corners).edges.size == corners.size) catch _ { false }
+    expect (corners, is_accepted) == (corners, is_simple(corners))
+  }
 }

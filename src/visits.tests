@@ -1,3 +1,6 @@
+import random
+import ./model { Printed }
+import ./scenes { random_scene }
 import ./forecast { TrackPoint }
 import ./plane { Point }
 
@@ -78,4 +81,42 @@ test "the largest numbers are exact" {
   expect times(crossing, town(0, 1)) == "-5-0"
   expect times(crossing, town(high, high)) == "{high - 5}-{high}.."
   expect times(crossing, road([(low, high), (high, low)])) == "-6-0"
+}
+
+test "visits match the model's" (seed: u64) {
+  var rng = random.new(seed)
+  for _ in 0..20 {
+    scene = random_scene(edit rng)
+    place = if scene.place is [(x, y)] { town(x, y) } else { road(scene.place) }
+    found = visits(storm(scene.corners, scene.track), place).map(visit => Printed {
+      arrives: visit.arrives.minute,
+      clears: visit.clears.minute,
+      is_there_at_start: visit.arrives.is_open,
+      is_there_at_end: visit.clears.is_open,
+    })
+
+    expect (scene, found) == (scene, scene.timetable())
+  }
+}
+
+test "a map that's magnified as far as it can be has the same visits" (seed: u64) {
+  var rng = random.new(seed)
+  scene = random_scene(edit rng)
+  scale = Int.max_value() / 8
+  large = storm(
+    scene.corners.map(((x, y)) => (x * scale, y * scale)),
+    scene.track.map(((minute, x, y)) => (minute, x * scale, y * scale)),
+  )
+
+  line = scene.place + scene.place[scene.place.size - 1..]
+  expect visits(large, road(line.map(((x, y)) => (x * scale, y * scale))))
+    == visits(storm(scene.corners, scene.track), road(line))
+}
+
+test "the random scenes include misses, instants and repeat visits" {
+  var rng = random.new(1)
+  timetables = List.filled_by(300, _ => random_scene(edit rng).timetable())
+  expect timetables.count(printed => printed.is_empty()) >= 20
+  expect timetables.count(printed => printed.size >= 3) >= 20
+  expect timetables.count(printed => printed.any(visit => visit.arrives == visit.clears)) >= 5
 }

@@ -1,0 +1,56 @@
+// Random small scenes. The grid is tight, so grazes, parallel edges and stalls are common.
+import random
+import ./model { Scene, is_simple }
+
+pub fn random_point(edit rng: random.Rng, size: Int) -> (Int, Int) {
+  (rng.below(2 * size + 1) - size, rng.below(2 * size + 1) - size)
+}
+
+// Starts from a triangle, and adds corners wherever they keep it simple, which makes it ragged.
+fn random_corners(edit rng: random.Rng, size: Int) -> List<(Int, Int)> {
+  var corners = List<(Int, Int)>()
+  while not is_simple(corners) {
+    corners = List.filled_by(3, _ => random_point(edit rng, size))
+  }
+
+  for _ in 0..rng.below(25) {
+    var grown = copy corners
+    grown.insert(rng.below(corners.size), random_point(edit rng, size))
+    if is_simple(grown) { corners = grown }
+  }
+
+  corners
+}
+
+// A saw whose teeth cross the middle of the map, for many visits in one leg.
+fn random_saw(edit rng: random.Rng, size: Int) -> List<(Int, Int)> {
+  var corners: List<(Int, Int)> = [(size, -size - 1), (-size, -size - 1)]
+  for x in -size..=size {
+    height = size - rng.below(2)
+    corners.push((x, if x % 2 == 0 { height } else { -height }))
+  }
+
+  if rng.below(2) == 0 { corners } else { corners.map(((x, y)) => (y, x)) }
+}
+
+pub fn random_scene(edit rng: random.Rng) -> Scene {
+  size = 2 + rng.below(6)
+  longest_leg = [1, 6, 40, 200][rng.below(4)]
+  var track = List<(Int, Int, Int)>(), minute = rng.below(40) - 30, position = (0, 0)
+  for _ in 0..2 + rng.below(7) {
+    if rng.below(6) > 0 { position = random_point(edit rng, size) }
+    track.push((minute, position.0, position.1))
+    minute += 1 + rng.below(longest_leg)
+  }
+
+  place_size = [1, 1, 2, 4][rng.below(4)]
+  Scene {
+    corners: if rng.below(3) == 0 {
+      random_saw(edit rng, size)
+    } else {
+      random_corners(edit rng, size)
+    },
+    track,
+    place: List.filled_by(place_size, _ => random_point(edit rng, size)),
+  }
+}
