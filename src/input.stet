@@ -1,0 +1,127 @@
+// Reads the files of places and forecasts. Each line has the form `keyword label: x,y x,y ...`.
+import unicode
+import ./forecast { Forecast, TrackPoint }
+import ./outline { Flaw, Outline }
+import ./places { Kind, Place }
+import ./plane { Point, Segment }
+
+// `line` counts from 1, and is none if something is missing from the whole file.
+pub data Mistake { line: Int?, message: Text }
+
+data Entry { line: Int, keyword: Text, label: Text, points: List<Point> }
+
+fn Entry.mistake(self, message: Str) -> Mistake { Mistake { line: @line, message } }
+
+pub fn read_places(text: Str) -> List<Place> {
+  var places = List<Place>(), first_lines = Map<(Text, Text), Int>()
+  for entry in read_entries(text) {
+    places.push(read_place(entry))
+    first_line = first_lines.get_or_insert((entry.keyword, entry.label), entry.line)
+    if first_line != entry.line {
+      fail entry.mistake("the {entry.keyword} on line {first_line} has the same name")
+    }
+  }
+
+  // An empty timetable would look like an all-clear.
+  if places.is_empty() {
+    fail Mistake { line: none, message: "there are no towns or roads" }
+  }
+
+  places
+}
+
+fn read_place(entry: Entry) -> Place {
+  kind =
+    Kind.from_name(entry.keyword) else fail entry.mistake(`expected "town NAME:" or "road NAME:"`)
+  if entry.label.is_empty() { fail entry.mistake("a {kind.name} needs a name") }
+
+  match kind {
+    :town => {
+      [point] = entry.points else fail entry.mistake("a town needs exactly one point")
+      Place.town(entry.label, point)
+    }
+    :road => {
+      if entry.points.size < 2 { fail entry.mistake("a road needs at least two points") }
+      Place.road(entry.label, entry.points)
+    }
+  }
+}
+
+pub fn read_forecast(text: Str) -> Forecast {
+  var drawn: Outline? = none, track = List<TrackPoint>()
+  for entry in read_entries(text) {
+    if entry.keyword == "outline" and entry.label.is_empty() {
+      if drawn is not none { fail entry.mistake("a forecast has only one outline") }
+      drawn = Outline(entry.points) catch flaw { fail entry.mistake(describe_flaw(flaw)) }
+    } else if entry.keyword == "at" {
+      track.push(read_track_point(entry, track.last()?.minute))
+    } else {
+      fail entry.mistake(`expected "outline:" or "at MINUTE:"`)
+    }
+  }
+
+  outline = drawn else fail Mistake { line: none, message: "there's no outline" }
+  if track.size < 2 {
+    fail Mistake { line: none, message: `a track needs at least two "at" lines` }
+  }
+
+  Forecast { outline, track }
+}
+
+fn read_track_point(entry: Entry, minute_before: Int?) -> TrackPoint {
+  minute = read_number(entry.label, entry.line)
+  if minute_before is some(before) and minute <= before {
+    fail entry.mistake("minute {minute} isn't later than minute {before}")
+  }
+
+  [position] = entry.points else fail entry.mistake("a minute needs exactly one position")
+  TrackPoint { minute, position }
+}
+
+fn describe_flaw(flaw: Flaw) -> Text {
+  match flaw {
+    :too_few_corners => "an outline needs at least three different corners"
+    :touches_itself(a, b) =>
+      "the outline runs into itself: {describe_edge(a)} meets {describe_edge(b)}"
+  }
+}
+
+fn describe_edge(edge: Segment) -> Text {
+  "the edge from {edge.from.x},{edge.from.y} to {edge.to.x},{edge.to.y}"
+}
+
+// Skips a byte-order mark, blank lines and comments. A # later in a line may be part of a name.
+fn read_entries(text: Str) -> List<Entry> {
+  var entries = List<Entry>()
+  for index, raw in text.trim_prefix("\u{feff}").lines() {
+    (line, content) = (index + 1, raw.trim())
+    if content.is_empty() or content.starts_with("#") { continue }
+
+    (heading, some(body)) = content.cut(':')
+      else fail Mistake { line, message: "expected a colon before the points" }
+    keyword = heading.words().first() else ""
+    entries.push(Entry {
+      line,
+      keyword,
+      label: unicode.trim(heading.trim_prefix(keyword)),
+      points: body.words().map(word => read_point(word, line)),
+    })
+  }
+
+  entries
+}
+
+fn read_point(word: Str, line: Int) -> Point {
+  if word.split(',').list() is [x, y] and not x.is_empty() and not y.is_empty() {
+    return Point { x: read_number(x, line), y: read_number(y, line) }
+  }
+
+  fail Mistake { line, message: "expected a point such as 12,-5, but found \"{word}\"" }
+}
+
+fn read_number(word: Str, line: Int) -> Int {
+  word.to_int() else fail Mistake {
+    line,
+    message: "expected a whole number that fits in 64 bits, but found \"{word}\"",
+  }
+}
