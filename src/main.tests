@@ -1,0 +1,84 @@
+// These tests run the real main on a simulated machine.
+import server/scenarios { CommandResult, run_command, start_command, write_file }
+
+const places = """
+  town Far: 100,5
+  town Notch: 20,5
+  road Ring: 25,-5 25,1 40,1
+  town Home: 1,1
+  town Aside: 20,50
+  """
+
+// It has two prongs that point north, and moves east by 2 a minute.
+const fork = """
+  outline: 0,0 10,0 10,10 8,10 8,2 2,2 2,10 0,10
+  at 0: 0,0
+  at 15: 30,0
+  """
+
+fn with_tool(scene: fn()) {
+  scenarios.run(main, autostart: false, files: [("places", places), ("fork", fork)], scene)
+}
+
+test "the timetable is in order of arrival" with scenarios {
+  expected = """
+    Forecast for minutes 0 to 15
+
+    Arrives  Clears  Kind  Place  Visit
+        <=0       1  town  Home   1 of 1
+          5       6  town  Notch  1 of 2
+          7    >=15  road  Ring   1 of 1
+          9      10  town  Notch  2 of 2
+
+    <= The storm is already there when the track starts.
+    >= The storm is still there when the track ends.
+
+    Not reached by minute 15
+    town  Far
+    town  Aside
+
+    """
+  with_tool(() => {
+    expect run_command("places fork") == CommandResult { stdout: expected }
+  })
+}
+
+test "a storm that misses everything says so, and a name can't control the terminal"
+    with scenarios {
+  with_tool(() => {
+    write_file("places", "town A\u{1b}[2J: 99,99")
+    expect run_command("places fork").stdout
+      == "Forecast for minutes 0 to 15\n\nNot reached by minute 15\ntown  A\u{fffd}[2J\n"
+  })
+}
+
+test "a mistake names its file and line, and no timetable is printed" with scenarios {
+  with_tool(() => {
+    write_file("bad", "{fork}\nat 9: 0,0")
+    expect run_command("places bad") == CommandResult {
+      exit_code: 1,
+      stderr: "stormline: bad:4: minute 9 isn't later than minute 15\n",
+    }
+
+    write_file("empty", "")
+    expect run_command("empty fork")
+      == CommandResult { exit_code: 1, stderr: "stormline: empty: there are no towns or roads\n" }
+  })
+}
+
+test "a file that can't be read, and a wrong command line" with scenarios {
+  with_tool(() => {
+    expect run_command("places x")
+      == CommandResult { exit_code: 2, stderr: "stormline: x: no such file or folder\n" }
+    expect run_command("places").exit_code == 2
+    expect run_command("--help").stdout.contains("PLACES FORECAST")
+  })
+}
+
+test "lost output is a failure" with scenarios {
+  with_tool(() => {
+    process = start_command("places fork")
+    process.close_output()
+    expect process.wait_for_exit(1m) == 3
+  })
+}
