@@ -1,0 +1,96 @@
+// How a place's timetable differs from the previous forecast's.
+//
+// Visits can split, join and vanish, so they aren't matched one by one. What's compared is when the
+// storm first arrives, when it last clears, and the breaks in between, all as they're printed.
+import ./spans { Span }
+import ./visits { Time, Visit }
+
+// How a time has moved, in minutes. Later is positive.
+pub type Shift =
+  | by(i128)
+  | at_least(i128)  // One of the two times is open, so it may have moved further.
+  | now_known       // It was open, and the new time agrees with that.
+  | unknown         // It's open now, and may or may not have moved.
+
+pub type Change =
+  | added
+  | dropped
+  | arrival(Shift)
+  | clearing(Shift)
+  | visit_count(was: Int, now: Int)
+  | breaks_moved
+  | beyond_track(arrived: Int)  // The new track ends too soon to confirm or rule out a visit.
+
+// Returns what has changed, or nothing if the timetables agree. `minutes` is the new track's.
+pub fn changes(previous: [Visit], current: [Visit], minutes: Span) -> List<Change> {
+  ahead = previous[past_count(previous, current, minutes)..]
+  var compared = ahead.size
+  while compared > current.size and ahead[compared - 1].arrives.minute >= minutes.last {
+    compared -= 1
+  }
+
+  var found = differences(ahead[..compared], current)
+  if ahead.get(compared) is some(visit) { found.push(:beyond_track(visit.arrives.minute)) }
+  found
+}
+
+// Returns how many of the previous visits were over by the time that the new track starts.
+pub fn past_count(previous: [Visit], current: [Visit], minutes: Span) -> Int {
+  is_there_at_start = current.first() is some(visit) and visit.arrives.is_open
+  previous.find_where(visit => {
+    visit.clears.is_open
+      or visit.clears.minute > minutes.first
+      or (visit.clears.minute == minutes.first and is_there_at_start)
+  }) else previous.size
+}
+
+fn differences(was: [Visit], now: [Visit]) -> List<Change> {
+  if was.is_empty() {
+    return if now.is_empty() { [] } else { [:added] }
+  }
+
+  if now.is_empty() { return [:dropped] }
+
+  var found = List<Change>()
+  if arrival_shift(was[0].arrives, now[0].arrives) is some(shift) { found.push(:arrival(shift)) }
+  if clearing_shift(was[was.size - 1].clears, now[now.size - 1].clears) is some(shift) {
+    found.push(:clearing(shift))
+  }
+
+  if was.size != now.size {
+    found.push(:visit_count(was.size, now.size))
+  } else if not has_same_breaks(was, now) {
+    found.push(:breaks_moved)
+  }
+
+  found
+}
+
+fn has_same_breaks(was: [Visit], now: [Visit]) -> Bool {
+  require was.size == now.size
+
+  every at in 1..was.size {
+    was[at - 1].clears == now[at - 1].clears and was[at].arrives == now[at].arrives
+  }
+}
+
+// A storm that was due by now, and is here, has no change to report.
+fn arrival_shift(was: Time, now: Time) -> Shift? {
+  moved = i128(now.minute) - was.minute
+  match (was.is_open, now.is_open) {
+    (false, false) => if moved == 0 { none } else { :by(moved) }
+    (false, true) => if moved < 0 { :at_least(moved) } else { none }
+    (true, false) => if moved > 0 { :at_least(moved) } else { :now_known }
+    (true, true) => if moved < 0 { :unknown } else { none }
+  }
+}
+
+fn clearing_shift(was: Time, now: Time) -> Shift? {
+  moved = i128(now.minute) - was.minute
+  match (was.is_open, now.is_open) {
+    (false, false) => if moved == 0 { none } else { :by(moved) }
+    (false, true) => if moved > 0 { :at_least(moved) } else { :unknown }
+    (true, false) => if moved < 0 { :at_least(moved) } else { :now_known }
+    (true, true) => if moved == 0 { none } else { :unknown }
+  }
+}

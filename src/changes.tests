@@ -1,0 +1,66 @@
+// Reads visits such as "3-7 ..9-12..", where ".." is beside a time that's open.
+fn visits_of(text: Str) -> List<Visit> {
+  text.words().map(word => {
+    (arrives, some(clears)) = word.cut('-') else panic("a visit has two times")
+    Visit { arrives: time_of(arrives), clears: time_of(clears) }
+  })
+}
+
+fn time_of(text: Str) -> Time {
+  minute = text.trim_chars(".").to_int() else panic("a time is a number")
+  Time { minute, is_open: text.contains("..") }
+}
+
+// The new track runs from minute 10 to minute 60.
+fn compare(previous: Str, current: Str) -> List<Change> {
+  changes(visits_of(previous), visits_of(current), Span { first: 10, last: 60 })
+}
+
+test "the same timetable has no changes" {
+  timetable = each("", "20-30", "..10-10", "60-60..", "..10-15 20-20 50-60..")
+  expect compare(timetable, timetable).is_empty()
+}
+
+test "a place comes into the path, or leaves it" {
+  expect compare("", "20-30") == [:added]
+  expect compare("20-30", "") == [:dropped]
+}
+
+test "the first arrival and the last clearing move" {
+  expect compare("20-30", "25-28") == [:arrival(:by(5)), :clearing(:by(-2))]
+  expect compare("20-30 40-50", "19-30 40-50") == [:arrival(:by(-1))]
+}
+
+test "a visit that splits in two doesn't clear earlier" {
+  expect compare("20-50", "20-30 40-50") == [:visit_count(1, 2)]
+  expect compare("20-30 40-50", "20-30 39-50") == [:breaks_moved]
+  expect compare("20-30 40-50", "20-31 40-50") == [:breaks_moved]
+}
+
+test "the passing of time isn't a change" {
+  expect compare("2-9 20-30", "20-30").is_empty()
+  expect compare("2-10", each("", "..10-10")).is_empty()
+  expect compare(each("5-30", "..0-30"), "..10-30").is_empty()
+  expect compare("2-9", "12-19") == [:added]
+}
+
+test "an open time only gives a bound" {
+  expect compare("15-50", "..10-60..") == [:arrival(:at_least(-5)), :clearing(:at_least(10))]
+  expect compare("..0-50..", "15-40") == [:arrival(:at_least(15)), :clearing(:at_least(-10))]
+  expect compare("..15-50..", "12-55") == [:arrival(:now_known), :clearing(:now_known)]
+  expect compare("..15-70", "..10-60..") == [:arrival(:unknown), :clearing(:unknown)]
+  expect compare("20-50..", "20-60..") == [:clearing(:unknown)]
+  expect compare("2-5..", "..10-20") == [:clearing(:now_known)]
+}
+
+test "a shorter track doesn't call off a later visit" {
+  expect compare("70-80", "") == [:beyond_track(70)]
+  expect compare("20-30 60-80 90-95", "20-30") == [:beyond_track(60)]
+  expect compare("20-30 70-80", "") == [:dropped, :beyond_track(70)]
+  expect compare("70-80", "45-55") == [:arrival(:by(-25)), :clearing(:by(-25))]
+}
+
+test "the widest shift doesn't overflow" {
+  expect arrival_shift(Time { minute: Int.min_value() }, Time { minute: Int.max_value() })
+    == :by(0xffff_ffff_ffff_ffff)
+}
