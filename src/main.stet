@@ -7,11 +7,14 @@ import ./report { report }
 
 // Prints when a storm would reach and leave each town and road.
 data Options {
-  places: cli.File,    // lines such as "town Ashby: 12,4" and "road Route 9: 0,0 10,5 20,5"
-  forecast: cli.File,  // one line such as "outline: 0,0 9,0 4,7", and lines such as "at 30: 25,5"
+  places: cli.File,     // lines such as "town Ashby: 12,4" and "road Route 9: 0,0 10,5 20,5"
+  forecast: cli.File,   // one line such as "outline: 0,0 9,0 4,7", and lines such as "at 30: 25,5"
+  previous: cli.File?,  // also print the changes from this earlier forecast
 }
 
-Options is cli.Cli { places as "PLACES", forecast as "FORECAST" }
+Options is cli.Cli {
+  places as "PLACES", forecast as "FORECAST", previous as "-p --previous FORECAST"
+}
 
 table Trouble | exit_code: u8 {
   mistake     | 1
@@ -35,7 +38,8 @@ fn load<T: Owned>(file: cli.File, parse: fn(Str) -> T fails Mistake) -> T {
 fn run(options: Options) {
   places = load(options.places, read_places)
   forecast = load(options.forecast, read_forecast)
-  io.write_stdout(report(places, forecast)) catch e {
+  previous = options.previous.map(file => load(file, read_forecast))
+  io.write_stdout(report(places, forecast, previous)) catch e {
     fail Failure { trouble: :lost_output, message: "the timetable is incomplete: {e.unquoted()}" }
   }
 }

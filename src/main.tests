@@ -43,6 +43,51 @@ test "the timetable is in order of arrival" with scenarios {
   })
 }
 
+// Runs the command with --previous, and returns what follows the usual report.
+fn changes_from(previous: Str) -> Text {
+  write_file("previous", previous)
+  usual = run_command("places fork").stdout
+  whole = run_command("places fork --previous previous").stdout
+  whole.strip_prefix("{usual}\n") else panic("the timetable comes first, unchanged")
+}
+
+test "changes from a slower storm follow the timetable" with scenarios {
+  expected = """
+    Changes from the previous forecast (minutes -10 to 100)
+    Kind  Place  Was          Now        Change
+    town  Far    90 to >=100  none       the track ends too soon to show the visit at 90
+    town  Notch  10 to 20     5 to 6     arrives 5 min earlier
+                              9 to 10    clears 10 min earlier
+                                         2 visits instead of 1
+    road  Ring   15 to 40     7 to >=15  arrives 8 min earlier
+                                         clearing time isn't known
+
+    """
+  slower = "outline: -10,0 0,0 0,10 -10,10\nat -10: 0,0\nat 100: 110,0"
+  with_tool(() => { expect changes_from(slower) == expected })
+}
+
+test "changes from a storm that went north" with scenarios {
+  expected = """
+    Changes from the previous forecast (minutes -20 to 10)
+    Kind  Place  Was                  Now        Change
+    town  Notch  none                 5 to 6     newly in the path
+                                      9 to 10
+    road  Ring   none                 7 to >=15  newly in the path
+    town  Home   <=-20 to -19 (past)  <=0 to 1   newly in the path
+    town  Aside  9 to >=10            none       now not reached by minute 15
+
+    """
+  north = "outline: 0,0 2,0 2,2 0,2\nat -20: 0,0\nat 0: 0,49\nat 10: 20,49"
+  with_tool(() => { expect changes_from(north) == expected })
+}
+
+test "a forecast has no changes from itself" with scenarios {
+  with_tool(() => {
+    expect changes_from(fork) == "No changes from the previous forecast (minutes 0 to 15)\n"
+  })
+}
+
 test "a storm that misses everything says so, and a name can't control the terminal"
     with scenarios {
   with_tool(() => {
@@ -60,6 +105,7 @@ test "a mistake names its file and line, and no timetable is printed" with scena
       stderr: "stormline: bad:4: minute 9 isn't later than minute 15\n",
     }
 
+    expect run_command("places fork -p bad") == run_command("places bad")
     write_file("empty", "")
     expect run_command("empty fork")
       == CommandResult { exit_code: 1, stderr: "stormline: empty: there are no towns or roads\n" }

@@ -1,19 +1,22 @@
 // What the command prints.
 import unicode
+import ./changes { Change, Shift, changes, past_count }
 import ./forecast { Forecast }
 import ./places { Place }
+import ./spans { Span }
 import ./visits { Visit, visits }
 
 // A line of the timetable: the `number`th of a place's `count` visits.
 data Row { place: read Place, visit: Visit, number: Int, count: Int }
 
-pub fn report(places: [Place], forecast: Forecast) -> Text {
+pub fn report(places: [Place], forecast: Forecast, previous: Forecast?) -> Text {
   minutes = forecast.minutes()
   found = places.map(place => visits(forecast, place))
   sections = [
     "Forecast for minutes {minutes.first} to {minutes.last}\n",
     timetable(places, found),
     not_reached(places, found, minutes.last),
+    if previous is some(earlier) { comparison(places, found, minutes, earlier) } else { "" },
   ]
 
   sections.filter(section => not section.is_empty()).join("\n")
@@ -53,6 +56,72 @@ fn not_reached(places: [Place], found: [List<Visit>], last_minute: Int) -> Text 
 
   if cells.is_empty() { return "" }
   "Not reached by minute {last_minute}\n{unicode.format_table(cells, [])}"
+}
+
+fn comparison(places: [Place], found: [List<Visit>], minutes: Span, previous: Forecast) -> Text {
+  var cells = List<List<Text>>()
+  for at, place in places {
+    cells.append(change_rows(place, visits(previous, place), found[at], minutes))
+  }
+
+  earlier = previous.minutes()
+  since = "from the previous forecast (minutes {earlier.first} to {earlier.last})"
+  if cells.is_empty() { return "No changes {since}\n" }
+  cells.insert(0, ["Kind", "Place", "Was", "Now", "Change"])
+  "Changes {since}\n{unicode.format_table(cells, [])}"
+}
+
+// Lists a place's old visits, new visits and changes side by side, if it has any changes.
+fn change_rows(place: Place, was: [Visit], now: [Visit], minutes: Span) -> List<List<Text>> {
+  notes = changes(was, now, minutes).map(change => change_text(change, minutes))
+  if notes.is_empty() { return [] }
+
+  columns: List<List<Text>> = [
+    [place.kind.name],
+    [place.name],
+    visit_texts(was, past_count(was, now, minutes)),
+    visit_texts(now, 0),
+    notes,
+  ]
+  height = max(notes.size, max(was.size, now.size))
+  List.filled_by(height, row => columns.map(column => if row < column.size {
+    column[row]
+  } else {
+    ""
+  }))
+}
+
+fn visit_texts(shown: [Visit], past: Int) -> List<Text> {
+  if shown.is_empty() { return ["none"] }
+  List.filled_by(shown.size, at => {
+    times = "{arrival_text(shown[at])} to {clearing_text(shown[at])}"
+    if at < past { "{times} (past)" } else { times }
+  })
+}
+
+fn change_text(change: Change, minutes: Span) -> Text {
+  match change {
+    :added => "newly in the path"
+    :dropped => "now not reached by minute {minutes.last}"
+    :arrival(shift) => shift_text(shift, "arrives", "arrival")
+    :clearing(shift) => shift_text(shift, "clears", "clearing")
+    :visit_count(was, now) => "{now.with_noun("visit", "visits")} instead of {was}"
+    :breaks_moved => "the breaks between visits have moved"
+    :beyond_track(minute) => "the track ends too soon to show the visit at {minute}"
+  }
+}
+
+fn shift_text(shift: Shift, verb: Str, noun: Str) -> Text {
+  match shift {
+    :by(moved) => "{verb} {moved_text(moved)}"
+    :at_least(moved) => "{verb} at least {moved_text(moved)}"
+    :now_known => "{noun} time is now known"
+    :unknown => "{noun} time isn't known"
+  }
+}
+
+fn moved_text(moved: i128) -> Text {
+  if moved < 0 { "{-moved} min earlier" } else { "{moved} min later" }
 }
 
 fn arrival_text(visit: Visit) -> Text {
