@@ -92,8 +92,28 @@ pub fn Window.whole_leg() -> Window {
 }
 
 // A quantity changes steadily from `start` to `end` over the leg. Returns the part of the window in
-// which it isn't negative, or none if there's no such part.
-pub fn Window.while_not_negative(take self, start: Integer, end: Integer) -> Window? {
+// which it's from `least` to `most`, or none if there's no such part.
+pub fn Window.while_between(
+  take self,
+  start: Integer,
+  end: Integer,
+  least: Integer,
+  most: Integer,
+) -> Window? {
+  claim every instant: Ratio {
+    if instant.is_from_0_to_1() {
+      is_within(instant, result)
+        == ((old self).holds(instant)
+          and least.value() * instant.denominator <= instant.between(start.value(), end.value())
+          and instant.between(start.value(), end.value()) <= most.value() * instant.denominator)
+    }
+  }
+
+  arrived = try @while_not_negative(start.sub(least), end.sub(least))
+  arrived.while_not_negative(most.sub(start), most.sub(end))
+}
+
+fn Window.while_not_negative(take self, start: Integer, end: Integer) -> Window? {
   claim every instant: Ratio {
     if instant.is_from_0_to_1() {
       is_within(instant, result)
