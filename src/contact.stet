@@ -4,7 +4,7 @@
 // the normal of each. The shadows move steadily, so each axis allows one window of time, and the
 // segments touch where all four windows agree. Points, parallel lines and a storm that stands still
 // need no cases of their own.
-part proofs/contact
+part proofs/contact, proofs/shared_point
 
 import big { Integer }
 import ./plane { Offset, Point, Segment }
@@ -39,6 +39,13 @@ pub spec fn Meeting.happens(self, edge: Segment, slide: Slide, fixed: Segment) -
       == on_fixed.between(fixed.from.y, fixed.to.y)
 }
 
+pub spec fn touch_at(instant: Ratio, edge: Segment, slide: Slide, fixed: Segment) -> Bool {
+  any meeting: Meeting {
+    meeting.happens(edge, slide, fixed)
+      and meeting.time * instant.denominator == instant.numerator * meeting.scale
+  }
+}
+
 // Returns the part of the slide in which `edge` touches `fixed`, or none if it never does.
 pub fn touching(edge: Segment, slide: Slide, fixed: Segment) -> Window? {
   // No touch is missed.
@@ -46,6 +53,15 @@ pub fn touching(edge: Segment, slide: Slide, fixed: Segment) -> Window? {
     if meeting.happens(edge, slide, fixed) { is_within(meeting.instant(), result) }
   } by {
     meeting_leaves_no_gap(meeting, edge, slide, fixed)
+  }
+
+  // No touch is made up.
+  claim every instant: Ratio {
+    if instant.is_from_0_to_1() and is_within(instant, result) {
+      touch_at(instant, edge, slide, fixed)
+    }
+  } by {
+    no_gap_means_touch(instant, edge, slide, fixed)
   }
 
   if not edge.bounds().swept(slide.from, slide.to).overlaps(fixed.bounds()) { return none }
