@@ -3,22 +3,49 @@
 // The times at which the storm's edge touches the place are solved for exactly. Between them, the
 // place is wholly inside the storm or wholly outside it, so one point at one instant tells which.
 // Each piece can be rounded as it's found, since pieces of one visit still touch afterward.
-import ./contact { Slide, touching }
+part proofs/visits
+
+import ./contact { Meeting, Slide, meeting_overlaps_bounds, touching }
 import ./forecast { Forecast, Leg }
 import ./outline { Outline }
 import ./places { Place }
 import ./plane { Offset, Segment, bounds_around }
-import ./spans { Span, gaps, merge }
+import ./spans { Span, are_apart, covers, gaps, merge }
 import ./window { Fraction }
 
 // A time as it's printed. It's open if the storm is over the place at that end of the track, so
 // that the real arrival may be earlier, or the real clearing later.
 pub data Time { minute: Int, is_open: Bool = false }
 
-pub data Visit { arrives: Time, clears: Time }
+pub data Visit { arrives: Time, clears: Time } where arrives.minute <= clears.minute
+
+pub fn Visit.span(self) -> Span { Span { first: @arrives.minute, last: @clears.minute } }
+
+// Whether the spans hold every instant of the leg at which `edge` and `segment` share a point.
+spec fn shows_touches(spans: [Span], edge: Segment, leg: Leg, segment: Segment) -> Bool {
+  every meeting: Meeting {
+    if meeting.happens(edge, leg.slide, segment) {
+      any span in spans { meeting.instant().falls_in(leg.minutes, span) }
+    }
+  }
+}
+
+spec fn shows_every_touch(spans: [Span], outline: Outline, leg: Leg, place: Place) -> Bool {
+  every segment in place.segments {
+    every edge in outline.edges { shows_touches(spans, edge, leg, segment) }
+  }
+}
 
 // Returns the storm's visits to a place, in order.
 pub fn visits(forecast: Forecast, place: Place) -> List<Visit> {
+  // Whenever the storm's edge touches the place, that instant is within a visit.
+  claim every at in 0..forecast.leg_count() {
+    shows_every_touch(result.map(visit => visit.span()), forecast.outline, forecast.leg(at), place)
+  }
+
+  // Visits are in order, and their printed intervals don't touch.
+  claim are_apart(result.map(visit => visit.span()))
+
   whole = forecast.minutes()
   first_offset = forecast.leg(0).slide.from
   last_offset = forecast.leg(forecast.leg_count() - 1).slide.to
@@ -37,9 +64,19 @@ pub fn visits(forecast: Forecast, place: Place) -> List<Visit> {
 }
 
 fn stormy_spans(forecast: Forecast, place: Place) -> List<Span> {
+  claim every at in 0..forecast.leg_count() {
+    shows_every_touch(result, forecast.outline, forecast.leg(at), place)
+  }
+
+  claim are_apart(result)
+
   bounds = bounds_around(place.segments)
   var found = List<Span>()
   for at in 0..forecast.leg_count() {
+    invariant every done in 0..at {
+      shows_every_touch(found, forecast.outline, forecast.leg(done), place)
+    }
+
     leg = forecast.leg(at)
     if forecast.outline.bounds.swept(leg.slide.from, leg.slide.to).overlaps(bounds) {
       found.append(spans_on_leg(forecast.outline, leg, place))
@@ -50,6 +87,8 @@ fn stormy_spans(forecast: Forecast, place: Place) -> List<Span> {
 }
 
 fn spans_on_leg(outline: Outline, leg: Leg, place: Place) -> List<Span> {
+  claim shows_every_touch(result, outline, leg, place)
+
   on_edge = merge(place.segments.flat_map(segment => edge_contacts(outline, leg, segment)))
   inside = gaps(on_edge, leg.minutes).filter(gap => {
     outline.surrounds(place.segments[0].from, leg.slide, half_a_minute_into(gap, leg.minutes))
@@ -60,10 +99,14 @@ fn spans_on_leg(outline: Outline, leg: Leg, place: Place) -> List<Span> {
 
 // Returns a span for each edge of the outline that touches the segment during the leg.
 fn edge_contacts(outline: Outline, leg: Leg, segment: Segment) -> List<Span> {
+  claim every edge in outline.edges { shows_touches(result, edge, leg, segment) }
+
   if not outline.bounds.swept(leg.slide.from, leg.slide.to).overlaps(segment.bounds()) { return [] }
 
   var found = List<Span>()
-  for edge in outline.edges {
+  for at, edge in outline.edges {
+    invariant every done in outline.edges[..at] { shows_touches(found, done, leg, segment) }
+
     if touching(edge, leg.slide, segment) is some(window) {
       found.push(window.rounded_out(leg.minutes))
     }

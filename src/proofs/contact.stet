@@ -59,7 +59,12 @@ proof fn meeting_overlaps_shadows(
   stays_between(on_fixed, fixed_from, fixed_to)
 }
 
-proof fn meeting_overlaps_bounds(meeting: Meeting, edge: Segment, slide: Slide, fixed: Segment) {
+pub proof fn meeting_overlaps_bounds(
+  meeting: Meeting,
+  edge: Segment,
+  slide: Slide,
+  fixed: Segment,
+) {
   require meeting.happens(edge, slide, fixed)
   claim edge.bounds().swept(slide.from, slide.to).overlaps(fixed.bounds())
 
