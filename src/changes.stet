@@ -21,8 +21,35 @@ pub type Change =
   | breaks_moved
   | beyond_track(arrived: Int)  // The new track ends too soon to confirm or rule out a visit.
 
+spec fn is_stormy(visits: [Visit], halves: i128) -> Bool {
+  any visit in visits {
+    2 * visit.arrives.minute <= halves <= 2 * visit.clears.minute
+  }
+}
+
+// Whether a shift that gives a number goes from `was` to `now`, and is only exact if they both are.
+spec fn Shift.is_from(self, was: Time, now: Time) -> Bool {
+  match self {
+    :by(moved) =>
+      moved != 0 and was.minute + moved == now.minute and not was.is_open and not now.is_open
+    :at_least(moved) => moved != 0 and was.minute + moved == now.minute
+    :now_known => was.is_open and not now.is_open
+    :unknown => now.is_open
+  }
+}
+
 // Returns what has changed, or nothing if the timetables agree. `minutes` is the new track's.
 pub fn changes(previous: [Visit], current: [Visit], minutes: Span) -> List<Change> {
+  // If nothing is reported, the two timetables agree at every time after the new track starts. Only
+  // an arrival at that start can be open.
+  claim if result.is_empty() and every visit in current {
+    not visit.arrives.is_open or visit.arrives.minute == minutes.first
+  } {
+    every halves: i128 {
+      if halves > 2 * minutes.first { is_stormy(previous, halves) == is_stormy(current, halves) }
+    }
+  }
+
   ahead = previous[past_count(previous, current, minutes)..]
   var compared = ahead.size
   while compared > current.size and ahead[compared - 1].arrives.minute >= minutes.last {
@@ -76,6 +103,13 @@ fn has_same_breaks(was: [Visit], now: [Visit]) -> Bool {
 
 // A storm that was due by now, and is here, has no change to report.
 fn arrival_shift(was: Time, now: Time) -> Shift? {
+  claim if result is some(shift) { shift.is_from(was, now) }
+
+  // An open arrival may really be earlier, which can only widen a shift that's called "at least".
+  claim if result is some(:at_least(shift)) {
+    not (if shift > 0 { now } else { was }).is_open
+  }
+
   moved = i128(now.minute) - was.minute
   match (was.is_open, now.is_open) {
     (false, false) => if moved == 0 { none } else { :by(moved) }
@@ -86,6 +120,13 @@ fn arrival_shift(was: Time, now: Time) -> Shift? {
 }
 
 fn clearing_shift(was: Time, now: Time) -> Shift? {
+  claim if result is some(shift) { shift.is_from(was, now) }
+
+  // Nobody is told that the storm clears earlier while it's still there at the end of the track.
+  claim if result is some(:at_least(shift)) {
+    not (if shift < 0 { now } else { was }).is_open
+  }
+
   moved = i128(now.minute) - was.minute
   match (was.is_open, now.is_open) {
     (false, false) => if moved == 0 { none } else { :by(moved) }
