@@ -1,0 +1,48 @@
+#!/bin/sh
+# Runs the built program, $PROGRAM, on a large forecast whose timetable can be written down.
+set -eu
+
+# A comb with 1,000 teeth, each 2 wide and 10 from the next, that moves east by 1 a minute along a
+# track of 301 points. It starts at minute $1.
+comb() {
+  awk -v start="$1" 'BEGIN {
+    printf "outline: 9992,-1 0,-1"
+    for (x = 0; x < 10000; x += 10) printf " %d,0 %d,9 %d,9 %d,0", x, x, x + 2, x + 2
+    print ""
+    for (x = 0; x <= 30000; x += 100) printf "at %d: %d,0\n", start + x, x
+  }'
+}
+
+comb 0 > forecast
+comb -7 > previous
+awk 'BEGIN {
+  for (i = 0; i < 100; i++) printf "town T%d: %d,5\n", i, 20000 + i
+  for (i = 0; i < 10000; i++) printf "town Clear%d: %d,10\n", i, 4 * i
+  printf "road Coast:"
+  for (y = -500; y <= 500; y++) printf " 15000,%d", y
+  print ""
+}' > places
+
+"$PROGRAM" places forecast --previous previous > out
+
+# Every tooth visits every town in its path, and the road is never clear between teeth.
+awk 'BEGIN {
+  for (i = 0; i < 100; i++) {
+    for (k = 1; k <= 1000; k++) print 9998 + i + 10 * k, 10000 + i + 10 * k, "town", "T" i, k, "of 1000"
+  }
+  print "5008 15000 road Coast 1 of 1"
+}' | sort > expected
+awk '$6 == "of" { $1 = $1; print }' out > timetable
+sort -c -s -n -k 1,1 timetable
+sort timetable | cmp - expected
+[ "$(grep -c '^town  Clear' out)" = 10000 ]
+[ "$(grep -c 'arrives 7 min later$' out)" = 101 ]
+[ "$(grep -c 'clears 7 min later$' out)" = 101 ]
+
+# A mistake in the last file to be read still leaves no timetable.
+echo 'at 0: 0,0' >> previous
+code=0
+"$PROGRAM" places forecast --previous previous > out 2> err || code=$?
+[ "$code" = 1 ]
+[ ! -s out ]
+[ "$(cat err)" = "stormline: previous:303: minute 0 isn't later than minute 29993" ]
