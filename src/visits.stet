@@ -46,6 +46,11 @@ pub fn visits(forecast: Forecast, place: Place) -> List<Visit> {
   // Visits are in order, and their printed intervals don't touch.
   claim are_apart(result.map(visit => visit.span()))
 
+  // `changes` relies on this.
+  claim every visit in result {
+    not visit.arrives.is_open or visit.arrives.minute == forecast.minutes().first
+  }
+
   whole = forecast.minutes()
   first_offset = forecast.leg(0).slide.from
   last_offset = forecast.leg(forecast.leg_count() - 1).slide.to
