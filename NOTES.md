@@ -24,3 +24,18 @@ SPEC.md is silent on these. Each has the answer that the program gives today.
 5. I'm never given a clearing time if the storm is still over me when the track ends.
 6. If my times have changed since the previous forecast, I'm told, and in the right direction.
 7. A mistake in a file is refused with its line. It never yields part of a timetable.
+
+## Other rules
+- A road is reached while any part of it is under the storm.
+- Visits are listed by their printed arrival. In a tie, a place that the storm is already over comes
+  first, and the rest keep the order of the places file.
+- A road needs two points or more. Two towns, or two roads, can't have the same name.
+- A places file with no places is refused, since its timetable would look like an all-clear.
+- An outline's corners may run either way around, and a corner that repeats the next is skipped.
+- Changes compare printed times: the first arrival, the last clearing, the number of visits, and the
+  breaks between them. A place with no change isn't listed.
+- An old visit that was over when the new track starts isn't a change. It's marked "(past)" if its
+  place is listed for another reason. Nor is it a change that a storm which was due has arrived.
+- An old visit that lies beyond the end of the new track is never reported as called off. The
+  report says that the track ends too soon to show it.
+- A control character in a name is printed as U+FFFD.

@@ -1,4 +1,79 @@
 # stormline
 
-Slides a drawn storm outline along its forecast track, and finds when it would reach and leave each
-town and road. SPEC.md describes it, and NOTES.md has its rules.
+Slides a drawn storm outline along its forecast track, and prints when it would reach and leave each
+town and road, and what has changed since the previous forecast. Contacts are solved with exact
+fractions. Arrivals round down and clearing times round up, and a place's visits are only joined if
+their printed intervals touch.
+
+## Running it
+
+    stet build
+    tmp/main examples/places.txt examples/latest.txt --previous examples/earlier.txt
+
+This prints the following. Without `--previous`, it leaves out the changes.
+
+    Forecast for minutes 15 to 90
+
+    Arrives  Clears  Kind  Place      Visit
+       <=15      23  town  Ashby      1 of 1
+         34      37  town  Brook End  1 of 2
+         42      48  town  Brook End  2 of 2
+         53      71  town  Carlow     1 of 1
+         64      85  road  Route 9    1 of 1
+
+    <= The storm is already there when the track starts.
+
+    Not reached by minute 90
+    town  Dunmore
+    town  Eastwick
+
+    Changes from the previous forecast (minutes 0 to 90)
+    Kind  Place      Was       Now         Change
+    town  Ashby      5 to 25   <=15 to 23  clears 2 min earlier
+    town  Brook End  none      34 to 37    newly in the path
+                               42 to 48
+    town  Carlow     57 to 76  53 to 71    arrives 4 min earlier
+                                           clears 5 min earlier
+    road  Route 9    69 to 90  64 to 85    arrives 5 min earlier
+                                           clears 5 min earlier
+
+`>=90` under Clears would mean that the storm is still there when the track ends, at minute 90.
+
+It exits with 1 for a mistake in a file, 2 for a wrong command line or a file that can't be read as
+UTF-8 text, and 3 if its output was lost.
+
+## The files
+
+The places file has a line for each town and road. A name is everything up to the colon.
+
+    town Brook End: 42,24
+    road Route 9: 70,-10 72,15 66,50
+
+A forecast has one outline, and two or more track points in order of their minutes.
+
+    outline: 8,0 20,2 24,12 22,24 18,14 12,22 6,12
+    at 15: 15,10
+    at 45: 45,16
+
+Draw the outline on the map, where the storm is at the first track point. It moves as the track
+does, at a steady speed from each point to the next. Positions and minutes are whole numbers of up
+to 64 bits, on a flat map in any one unit. Blank lines and lines that start with `#` are skipped.
+
+## What's proved
+
+- For any edge of the storm and any town or stretch of road, the time in which they touch between
+  two track points is exact. No touch is missed, and none is made up.
+- Rounding cuts no instant off a touch, and moves each of its ends by less than a minute.
+- Every instant at which the storm's edge touches a place is within one of that place's visits.
+- Joining visits loses no time and adds none. A place's visits are in order and don't touch.
+- If no change is found for a place, its old and new visits agree at every time after the new track
+  starts. A shift in minutes is the new time minus the old, and isn't called exact if either is
+  marked `<=` or `>=`.
+
+## What's only tested
+
+- The time that a place spends wholly inside the storm, the `<=` and `>=` marks, turning corners and
+  track points into edges and moves, and refusing an outline that touches itself. The tests compare
+  these, and each place's whole list of visits, with a separate slow model on random storms.
+- Reading the files, choosing which old and new times to compare, and the printed text.
+- A large run, with 100,000 visits from an outline of 4,002 corners.
