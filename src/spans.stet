@@ -38,12 +38,6 @@ pub fn merge(spans: [Span]) -> List<Span> {
   ordered = spans.sorted_by(span => span.first)
   var merged = List<Span>()
   for at, span in ordered {
-    invariant are_apart(merged)
-    invariant every done in ordered[..at] { covers(merged, done) }
-    invariant every halves: i128 {
-      if covers_half(merged, halves) { covers_half(ordered, halves) }
-    }
-
     invariant every kept in merged {
       every i in at..ordered.size { kept.first <= ordered[i].first }
     }

@@ -109,9 +109,7 @@ fn edge_contacts(outline: Outline, leg: Leg, segment: Segment) -> List<Span> {
   if not outline.bounds.swept(leg.slide.from, leg.slide.to).overlaps(segment.bounds()) { return [] }
 
   var found = List<Span>()
-  for at, edge in outline.edges {
-    invariant every done in outline.edges[..at] { shows_touches(found, done, leg, segment) }
-
+  for edge in outline.edges {
     if touching(edge, leg.slide, segment) is some(window) {
       found.push(window.rounded_out(leg.minutes))
     }

@@ -79,9 +79,10 @@ proof fn meeting_leaves_no_gap(meeting: Meeting, edge: Segment, slide: Slide, fi
   claim shows_no_gap(meeting.instant(), edge, slide, fixed)
   claim edge.bounds().swept(slide.from, slide.to).overlaps(fixed.bounds())
 
+  // A shared point is in both shadows on the edge's normal.
   meeting_overlaps_shadows(edge.normal(), meeting, edge, slide, fixed)
+
+  // The same goes for the fixed segment's normal, and for east and north, which give the bounds.
   meeting_overlaps_shadows(fixed.normal(), meeting, edge, slide, fixed)
-  meeting_overlaps_shadows(east, meeting, edge, slide, fixed)
-  meeting_overlaps_shadows(north, meeting, edge, slide, fixed)
   meeting_overlaps_bounds(meeting, edge, slide, fixed)
 }

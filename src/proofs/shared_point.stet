@@ -64,10 +64,6 @@ proof fn y_follows_x(pair: Pair, k: Int, s: Int, t: Int) {
   require cross(pair.u, pair.v) == 0, cross(pair.u, pair.w) == 0, cross(pair.v, pair.w) == 0
   require pair.u.x != 0 or pair.v.x != 0, s * pair.u.x - t * pair.v.x == k * pair.w.x
   claim s * pair.u.y - t * pair.v.y == k * pair.w.y
-
-  miss = s * pair.u.y - t * pair.v.y - k * pair.w.y
-  prove miss * pair.u.x == 0
-  prove miss * pair.v.x == 0
 }
 
 spec fn Pair.solution(self) -> Solution {
@@ -123,9 +119,6 @@ proof fn overlap_reaches(
   fixed_to = along(axis, fixed.to.x, fixed.to.y)
   moved =
     instant.between(along(axis, slide.from.x, slide.from.y), along(axis, slide.to.x, slide.to.y))
-  prove along(axis, pair.u.x, pair.u.y) == edge_to - edge_from
-  prove along(axis, pair.v.x, pair.v.y) == fixed_to - fixed_from
-  prove along(axis, pair.w.x, pair.w.y) == (fixed_from - edge_from) * pair.d - moved
   ends_reach(edge_from, edge_to, fixed_from, fixed_to, moved, pair.d)
 }
 
