@@ -1,19 +1,5 @@
 # Notes
 
-## Open questions
-SPEC.md is silent on these. Each has the answer that the program gives today.
-
-- **Where is the outline drawn?** On the map, where the storm is at the track's first minute. It
-  isn't a shape around 0,0, unless the track starts there.
-- **Does grazing count?** Yes. The storm includes its edge, so a touch that lasts an instant is a
-  visit.
-- **What happens outside the track's minutes?** Nothing is assumed. A storm that's over a place when
-  the track starts or ends has no known arrival or clearing there, and the timetable says so.
-- **What is "the previous forecast"?** A second outline and track, which the user names. It's worked
-  out again for today's places, and has to count its minutes from the same zero. Nothing is saved.
-- **May an outline cross or touch itself?** No. That's likely to be two corners in the wrong order,
-  which would leave towns out without a word, so it's refused.
-
 ## Rules that must always hold
 1. If the storm touches my town or road, however briefly, and even between track points, that moment
    is in the timetable.
@@ -26,6 +12,15 @@ SPEC.md is silent on these. Each has the answer that the program gives today.
 7. A mistake in a file is refused with its line. It never yields part of a timetable.
 
 ## Other rules
+- The outline is drawn on the map, where the storm is at the track's first minute. It isn't a shape
+  around 0,0, unless the track starts there.
+- The storm includes its edge, so a graze that lasts an instant is a visit.
+- Nothing is assumed outside the track's minutes. A storm that's over a place when the track starts
+  or ends has no known arrival or clearing there, and the timetable says so.
+- The previous forecast is a second outline and track, which the user names. It's worked out again
+  for today's places, and has to count its minutes from the same zero. Nothing is saved.
+- An outline that crosses or touches itself is refused. That's likely to be two corners in the wrong
+  order, which would leave towns out without a word.
 - A road is reached while any part of it is under the storm.
 - Visits are listed by their printed arrival. In a tie, a place that the storm is already over comes
   first, and the rest keep the order of the places file.
