@@ -88,6 +88,100 @@ test "a forecast has no changes from itself" with scenarios {
   })
 }
 
+// Runs the command on a reissued forecast, and returns the table of changes below its title.
+fn reissue(place_lines: Str, earlier: Str, latest: Str) -> Text {
+  write_file("places", place_lines)
+  write_file("earlier", earlier)
+  write_file("latest", latest)
+  printed = run_command("places latest --previous earlier")
+  expect printed.exit_code == 0
+  (_, some(rows)) = printed.stdout.cut_text(")\n") else panic("the title ends with its minutes")
+  rows
+}
+
+// A track that runs east by 1 a minute, from `x` at minute `first`.
+fn eastward(x: Int, first: Int, last: Int) -> Text {
+  "at {first}: {x},0\nat {last}: {x + last - first},0"
+}
+
+// These two storms are 10 wide, and start with their west side at `x`.
+fn square_from(x: Int, first: Int, last: Int) -> Text {
+  "outline: {x},0 {x + 10},0 {x + 10},10 {x},10\n{eastward(x, first, last)}"
+}
+
+fn fork_from(x: Int, first: Int, last: Int) -> Text {
+  notch = "{x + 8},10 {x + 8},2 {x + 2},2 {x + 2},10"
+  "outline: {x},0 {x + 10},0 {x + 10},10 {notch} {x},10\n{eastward(x, first, last)}"
+}
+
+const ashby = "town Ashby: 20,5"
+const loop_road = "road Loop: 20,5 20,50 80,50 80,5"
+
+test "a storm that runs early has cleared once, and comes back earlier" with scenarios {
+  expected = """
+    Kind  Place  Was              Now       Change
+    town  Ashby  10 to 12 (past)  16 to 18  now clear at minute 11
+                 18 to 20                   arrives 2 min earlier
+                                            clears 2 min earlier
+
+    """
+  with_tool(() => {
+    expect reissue(ashby, fork_from(0, 0, 40), fork_from(13, 11, 41)) == expected
+  })
+}
+
+test "a place that the storm has already crossed is clear, and not called off" with scenarios {
+  expected = """
+    Kind  Place   Was              Now       Change
+    town  Ashby   10 to 20 (past)  none      now clear at minute 15
+    town  Carlow  30 to 40         23 to 33  arrives 7 min earlier
+                                             clears 7 min earlier
+
+    """
+  with_tool(() => {
+    expect reissue("{ashby}\ntown Carlow: 40,5", square_from(0, 0, 50), square_from(22, 15, 45))
+      == expected
+  })
+}
+
+test "a visit ends early, and the next is beyond the track" with scenarios {
+  expected = """
+    Kind  Place  Was              Now   Change
+    road  Loop   10 to 20 (past)  none  now clear at minute 15
+                 70 to 80               the track ends too soon to show the visit at 70
+
+    """
+  with_tool(() => {
+    expect reissue(loop_road, square_from(0, 0, 90), square_from(22, 15, 60)) == expected
+  })
+}
+
+test "a visit that was due to have begun is only late, if none has gone" with scenarios {
+  expected = """
+    Kind  Place  Was       Now       Change
+    town  Ashby  10 to 12  12 to 14  arrives 2 min later
+                 18 to 20  20 to 22  clears 2 min later
+                                     the breaks between visits have moved
+
+    """
+  with_tool(() => {
+    expect reissue(ashby, fork_from(0, 0, 40), fork_from(9, 11, 41)) == expected
+  })
+}
+
+test "a visit beyond the track doesn't make a late one look ended" with scenarios {
+  expected = """
+    Kind  Place  Was       Now       Change
+    road  Loop   10 to 20  18 to 28  arrives 8 min later
+                 70 to 80            clears 8 min later
+                                     the track ends too soon to show the visit at 70
+
+    """
+  with_tool(() => {
+    expect reissue(loop_road, square_from(0, 0, 90), square_from(7, 15, 60)) == expected
+  })
+}
+
 test "a storm that misses everything says so, and a name can't control the terminal"
     with scenarios {
   with_tool(() => {
