@@ -15,6 +15,7 @@ pub type Shift =
 pub type Change =
   | added
   | dropped
+  | now_clear  // A visit has ended early, before the new track starts.
   | arrival(Shift)
   | clearing(Shift)
   | visit_count(was: Int, now: Int)
@@ -24,6 +25,13 @@ pub type Change =
 spec fn is_stormy(visits: [Visit], halves: i128) -> Bool {
   any visit in visits {
     2 * visit.arrives.minute <= halves <= 2 * visit.clears.minute
+  }
+}
+
+// Whether each visit is known to have cleared before the next arrives.
+spec fn are_in_order(visits: [Visit]) -> Bool {
+  every at in 1..visits.size {
+    not visits[at - 1].clears.is_open and visits[at - 1].clears.minute < visits[at].arrives.minute
   }
 }
 
@@ -47,6 +55,14 @@ pub fn changes(previous: [Visit], current: [Visit], minutes: Span) -> List<Chang
   } {
     every halves: i128 {
       if halves > 2 * minutes.first { is_stormy(previous, halves) == is_stormy(current, halves) }
+    }
+  }
+
+  // A warning is only called off for a visit that was still to come, within the new track.
+  claim if result.has(:dropped) and are_in_order(previous) {
+    current.is_empty() and any visit in previous {
+      minutes.first <= visit.arrives.minute < minutes.last
+        and visit.arrives != Time { minute: minutes.first, is_open: true }
     }
   }
 

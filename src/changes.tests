@@ -1,3 +1,5 @@
+import random
+
 // Reads visits such as "3-7 ..9-12..", where ".." is beside a time that's open.
 fn visits_of(text: Str) -> List<Visit> {
   text.words().map(word => {
@@ -58,6 +60,58 @@ test "a shorter track doesn't call off a later visit" {
   expect compare("20-30 60-80 90-95", "20-30") == [:beyond_track(60)]
   expect compare("20-30 70-80", "") == [:dropped, :beyond_track(70)]
   expect compare("70-80", "45-55") == [:arrival(:by(-25)), :clearing(:by(-25))]
+}
+
+// One to four visits after minute 0. Each of them, and each break, is longer than `margin`.
+fn random_timetable(edit rng: random.Rng, margin: Int) -> List<Visit> {
+  var timetable = List<Visit>(), minute = 0
+  for _ in 0..1 + rng.below(4) {
+    arrives = Time { minute: minute + margin + 1 + rng.below(4) }
+    minute = arrives.minute + margin + 1 + rng.below(4)
+    timetable.push(Visit { arrives, clears: Time { minute } })
+  }
+
+  timetable
+}
+
+// The same storm's visits when it's `delay` minutes late, as a track from minute `start` shows
+// them.
+fn reissued(timetable: [Visit], delay: Int, start: Int) -> List<Visit> {
+  timetable.filter(visit => visit.clears.minute + delay >= start).map(visit => {
+    arrives = visit.arrives.minute + delay
+    Visit {
+      arrives: Time { minute: max(arrives, start), is_open: arrives <= start },
+      clears: Time { minute: visit.clears.minute + delay },
+    }
+  })
+}
+
+test "a storm that's a little early is reported so, whenever it's reissued" (seed: u64) {
+  var rng = random.new(seed)
+  lead = 1 + rng.below(5)
+  previous = random_timetable(edit rng, lead)
+  for start in 0..100 {
+    current = reissued(previous, -lead, start)
+    var expected = List<Change>()
+    if previous.any(visit => visit.clears.minute - lead < start < visit.clears.minute) {
+      expected.push(:now_clear)
+    }
+
+    if current.first() is some(next) {
+      was_due = previous[previous.size - current.size].arrives.minute
+      if not next.arrives.is_open {
+        expected.push(:arrival(:by(-lead)))
+      } else if start < was_due {
+        expected.push(:arrival(:at_least(start - was_due)))
+      }
+
+      expected.push(:clearing(:by(-lead)))
+    }
+
+    if current.size > 1 { expected.push(:breaks_moved) }
+    found = changes(previous, current, Span { first: start, last: 200 })
+    expect (start, found) == (start, expected)
+  }
 }
 
 test "the widest shift doesn't overflow" {

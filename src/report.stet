@@ -103,6 +103,7 @@ fn change_text(change: Change, minutes: Span) -> Text {
   match change {
     :added => "newly in the path"
     :dropped => "now not reached by minute {minutes.last}"
+    :now_clear => "now clear at minute {minutes.first}"
     :arrival(shift) => shift_text(shift, "arrives", "arrival")
     :clearing(shift) => shift_text(shift, "clears", "clearing")
     :visit_count(was, now) => "{now.with_noun("visit", "visits")} instead of {was}"
