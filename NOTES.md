@@ -31,6 +31,8 @@
   breaks between them. A place with no change isn't listed.
 - An old visit that was over when the new track starts isn't a change. It's marked "(past)" if its
   place is listed for another reason. Nor is it a change that a storm which was due has arrived.
+- The storm is over a place when the new track starts only if its arrival is marked `<=`. So a place
+  can be "now clear at minute 10" and have a visit at 10, which was rounded down.
 - An old visit that lies beyond the end of the new track is never reported as called off. The
   report says that the track ends too soon to show it.
 - A control character in a name is printed as U+FFFD.

@@ -59,6 +59,27 @@ Draw the outline on the map, where the storm is at the first track point. It mov
 does, at a steady speed from each point to the next. Positions and minutes are whole numbers of up
 to 64 bits, on a flat map in any one unit. Blank lines and lines that start with `#` are skipped.
 
+## Reading the changes
+
+Changes compare printed times. An old visit that's marked **(past)** is taken to have been over when
+the new track starts, and isn't compared with the new visits. Usually that's because it was due to
+clear by then.
+
+**A visit that has ended early.** A place's first old visit that isn't past counts as past too when
+all of these are true:
+
+- It arrived before the new track's first minute, or is marked `<=` at that minute.
+- The new forecast doesn't have the storm over the place when its track starts.
+- The old visits that aren't past, and that arrive before the new track's last minute, outnumber the
+  new visits. This one is counted among them.
+
+The place's first change is then **now clear at minute N**, where N is the new track's first minute.
+The storm may have left before N, and it may come back. The other old visits are compared as usual.
+
+    town  Ashby  10 to 12 (past)  16 to 18  now clear at minute 11
+                 18 to 20                   arrives 2 min earlier
+                                            clears 2 min earlier
+
 ## What's proved
 
 - For any edge of the storm and any town or stretch of road, the time in which they touch between

@@ -66,25 +66,52 @@ pub fn changes(previous: [Visit], current: [Visit], minutes: Span) -> List<Chang
     }
   }
 
-  ahead = previous[past_count(previous, current, minutes)..]
+  // Nobody is told that they're clear while the storm is over them.
+  claim if result.has(:now_clear) { current.is_empty() or not current[0].arrives.is_open }
+
+  past = past_count(previous, current, minutes)
+  ahead = previous[past..]
   var compared = ahead.size
   while compared > current.size and ahead[compared - 1].arrives.minute >= minutes.last {
     compared -= 1
   }
 
   var found = differences(ahead[..compared], current)
+  if past > over_count(previous, current, minutes) { found.insert(0, :now_clear) }
   if ahead.get(compared) is some(visit) { found.push(:beyond_track(visit.arrives.minute)) }
   found
 }
 
-// Returns how many of the previous visits were over by the time that the new track starts.
+// Returns how many of the previous visits are past, and so aren't compared with the new ones.
 pub fn past_count(previous: [Visit], current: [Visit], minutes: Span) -> Int {
-  is_there_at_start = current.first() is some(visit) and visit.arrives.is_open
+  // A visit that was due after the new track starts is never written off as past.
+  claim every visit in previous[..result] { visit.arrives.minute <= minutes.first }
+
+  over = over_count(previous, current, minutes)
+  if has_ended_early(previous[over..], current, minutes) { over + 1 } else { over }
+}
+
+// Returns how many of the previous visits were due to be over when the new track starts.
+fn over_count(previous: [Visit], current: [Visit], minutes: Span) -> Int {
   previous.find_where(visit => {
     visit.clears.is_open
       or visit.clears.minute > minutes.first
-      or (visit.clears.minute == minutes.first and is_there_at_start)
+      or (visit.clears.minute == minutes.first and is_there_at_start(current))
   }) else previous.size
+}
+
+// Whether the first of the old visits that weren't due to be over has come and gone. If the new
+// track has a visit for each of those that it could show, that one is taken to be late instead.
+fn has_ended_early(remaining: [Visit], current: [Visit], minutes: Span) -> Bool {
+  due = remaining.first()?.arrives else return false
+  had_arrived = due.minute < minutes.first or (due.is_open and due.minute == minutes.first)
+  had_arrived
+    and not is_there_at_start(current)
+    and remaining.count(visit => visit.arrives.minute < minutes.last) > current.size
+}
+
+fn is_there_at_start(visits: [Visit]) -> Bool {
+  visits.first() is some(visit) and visit.arrives.is_open
 }
 
 fn differences(was: [Visit], now: [Visit]) -> List<Change> {

@@ -62,6 +62,30 @@ test "a shorter track doesn't call off a later visit" {
   expect compare("70-80", "45-55") == [:arrival(:by(-25)), :clearing(:by(-25))]
 }
 
+test "a visit has only ended early if it had arrived" {
+  expect compare(each("9-20", "..0-11", "..10-20", "2-5..", "9-70.."), "") == [:now_clear]
+  expect compare(each("10-20", "11-20", "..11-20"), "") == [:dropped]
+}
+
+test "a visit hasn't ended early if the storm is there at the start" {
+  expect compare("5-12 20-30", "..10-30") == [:visit_count(2, 1)]
+
+  // This one arrives after the start, and is rounded down to it.
+  expect compare("5-12 20-30", "10-30") == [:now_clear, :arrival(:by(-10))]
+}
+
+test "a visit has only ended early if the new track is a visit short" {
+  expect compare(each("5-12 20-30", "0-2 5-12 20-30"), "20-30") == [:now_clear]
+  expect compare(each("5-30", "0-2 5-30"), "20-30") == [:arrival(:by(15))]
+  expect compare("5-30 60-70", "20-30") == [:arrival(:by(15)), :beyond_track(60)]
+  expect compare("5-30 59-70", "20-30") == [:now_clear, :arrival(:by(-39)), :clearing(:by(-40))]
+}
+
+test "only one visit ends early, and the rest are compared" {
+  expect compare("5-12 20-30", "") == [:now_clear, :dropped]
+  expect compare("5-12 20-30 40-50", "20-50") == [:now_clear, :visit_count(2, 1)]
+}
+
 // One to four visits after minute 0. Each of them, and each break, is longer than `margin`.
 fn random_timetable(edit rng: random.Rng, margin: Int) -> List<Visit> {
   var timetable = List<Visit>(), minute = 0
@@ -74,8 +98,7 @@ fn random_timetable(edit rng: random.Rng, margin: Int) -> List<Visit> {
   timetable
 }
 
-// The same storm's visits when it's `delay` minutes late, as a track from minute `start` shows
-// them.
+// The same visits, `delay` minutes later, as a track from minute `start` shows them.
 fn reissued(timetable: [Visit], delay: Int, start: Int) -> List<Visit> {
   timetable.filter(visit => visit.clears.minute + delay >= start).map(visit => {
     arrives = visit.arrives.minute + delay

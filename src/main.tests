@@ -182,6 +182,20 @@ test "a visit beyond the track doesn't make a late one look ended" with scenario
   })
 }
 
+test "a track that starts in a break which was rounded shut reports a later arrival"
+    with scenarios {
+  expected = """
+    Kind  Place  Was     Now     Change
+    town  Ashby  2 to 6  4 to 6  arrives 2 min later
+
+    """
+  earlier = "outline: 0,0 10,0 10,10 8,10 8,2 2,2 2,10 0,10\nat 0: 0,0\nat 10: 40,0"
+  latest = "outline: 16,0 26,0 26,10 24,10 24,2 18,2 18,10 16,10\nat 4: 16,0\nat 10: 40,0"
+  with_tool(() => {
+    expect reissue("town Ashby: 21,5", earlier, latest) == expected
+  })
+}
+
 test "a storm that misses everything says so, and a name can't control the terminal"
     with scenarios {
   with_tool(() => {
