@@ -43,7 +43,20 @@ test "the passing of time isn't a change" {
   expect compare("2-9 20-30", "20-30").is_empty()
   expect compare("2-10", each("", "..10-10")).is_empty()
   expect compare(each("5-30", "..0-30"), "..10-30").is_empty()
-  expect compare("2-9", "12-19") == [:added]
+}
+
+test "a storm that's late is compared with the last old visits" {
+  expect compare("2-9", "12-19") == [:arrival(:by(10)), :clearing(:by(10))]
+  expect compare("2-10", "12-19") == [:arrival(:by(10)), :clearing(:by(9))]
+  expect compare("2-9", "..10-10") == [:clearing(:by(1))]
+  expect compare("0-1 3-4 7-9", "13-14 17-19")
+    == [:arrival(:by(10)), :clearing(:by(10)), :breaks_moved]
+  expect compare("2-9", "12-14 17-19")
+    == [:arrival(:by(10)), :clearing(:by(10)), :visit_count(1, 2)]
+}
+
+test "a visit stays past if a later one isn't" {
+  expect compare("2-9 20-30", "12-19 22-30") == [:arrival(:by(-8)), :visit_count(1, 2)]
 }
 
 test "an open time only gives a bound" {

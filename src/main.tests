@@ -70,12 +70,12 @@ test "changes from a slower storm follow the timetable" with scenarios {
 test "changes from a storm that went north" with scenarios {
   expected = """
     Changes from the previous forecast (minutes -20 to 10)
-    Kind  Place  Was                  Now        Change
-    town  Notch  none                 5 to 6     newly in the path
-                                      9 to 10
-    road  Ring   none                 7 to >=15  newly in the path
-    town  Home   <=-20 to -19 (past)  <=0 to 1   newly in the path
-    town  Aside  9 to >=10            none       now not reached by minute 15
+    Kind  Place  Was           Now        Change
+    town  Notch  none          5 to 6     newly in the path
+                               9 to 10
+    road  Ring   none          7 to >=15  newly in the path
+    town  Home   <=-20 to -19  <=0 to 1   clears 20 min later
+    town  Aside  9 to >=10     none       now not reached by minute 15
 
     """
   north = "outline: 0,0 2,0 2,2 0,2\nat -20: 0,0\nat 0: 0,49\nat 10: 20,49"
@@ -179,6 +179,44 @@ test "a visit beyond the track doesn't make a late one look ended" with scenario
     """
   with_tool(() => {
     expect reissue(loop_road, square_from(0, 0, 90), square_from(7, 15, 60)) == expected
+  })
+}
+
+test "a storm that lingers clears later, and isn't new" with scenarios {
+  expected = """
+    Kind  Place    Was       Now         Change
+    town  Ashby    10 to 20  <=22 to 25  clears 5 min later
+    town  Dunmore  none      55 to 65    newly in the path
+
+    """
+  with_tool(() => {
+    expect reissue("{ashby}\ntown Dunmore: 60,5", square_from(0, 0, 40), square_from(17, 22, 72))
+      == expected
+  })
+}
+
+test "a storm whose visits are all late arrives later" with scenarios {
+  expected = """
+    Kind  Place  Was       Now       Change
+    town  Ashby  10 to 12  30 to 32  arrives 20 min later
+                 18 to 20  38 to 40  clears 20 min later
+                                     the breaks between visits have moved
+
+    """
+  with_tool(() => {
+    expect reissue(ashby, fork_from(0, 0, 40), fork_from(5, 25, 55)) == expected
+  })
+}
+
+test "a late visit is compared with the last old one" with scenarios {
+  expected = """
+    Kind  Place  Was              Now       Change
+    town  Ashby  10 to 12 (past)  25 to 27  arrives 7 min later
+                 18 to 20                   clears 7 min later
+
+    """
+  with_tool(() => {
+    expect reissue(ashby, fork_from(0, 0, 40), fork_from(15, 22, 52)) == expected
   })
 }
 
