@@ -58,6 +58,9 @@ pub fn changes(previous: [Visit], current: [Visit], minutes: Span) -> List<Chang
     }
   }
 
+  // A place is newly in the path just when it has a visit now, and had none at all.
+  claim result.has(:added) == (previous.is_empty() and not current.is_empty())
+
   // A warning is only called off for a visit that was still to come, within the new track.
   claim if result.has(:dropped) and are_in_order(previous) {
     current.is_empty() and any visit in previous {

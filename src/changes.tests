@@ -150,6 +150,25 @@ test "a storm that's a little early is reported so, whenever it's reissued" (see
   }
 }
 
+test "a storm that was due to have gone is reported as late, by its delay" (seed: u64) {
+  var rng = random.new(seed)
+  delay = 1 + rng.below(50)
+  previous = random_timetable(edit rng, 0)
+  due_clear = previous[previous.size - 1].clears.minute
+  for start in due_clear + 1..=due_clear + delay {
+    current = reissued(previous, delay, start)
+    var expected = List<Change>()
+    if not current[0].arrives.is_open { expected.push(:arrival(:by(delay))) }
+    expected.push(:clearing(:by(delay)))
+    if current.size > 1 { expected.push(:breaks_moved) }
+
+    minutes = Span { first: start, last: 200 }
+    expect (start, changes(previous, current, minutes)) == (start, expected)
+    expect past_count(previous, current, minutes)
+      == previous.count(visit => visit.clears.minute + delay < start)
+  }
+}
+
 test "the widest shift doesn't overflow" {
   expect arrival_shift(Time { minute: Int.min_value() }, Time { minute: Int.max_value() })
     == :by(0xffff_ffff_ffff_ffff)
