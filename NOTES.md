@@ -8,8 +8,10 @@
    real contact.
 4. Separate visits are printed separately, unless their printed intervals touch.
 5. I'm never given a clearing time if the storm is still over me when the track ends.
-6. If my times have changed since the previous forecast, I'm told, and in the right direction.
+6. If my times after the new track's start have changed since the previous forecast, I'm told, and
+   in the right direction for the visits that are compared. README.md gives the limit on pairing.
 7. A mistake in a file is refused with its line. It never yields part of a timetable.
+8. If I had any visit in the previous forecast, I'm never called "newly in the path".
 
 ## Other rules
 - The outline is drawn on the map, where the storm is at the track's first minute. It isn't a shape
@@ -29,8 +31,10 @@
 - An outline's corners may run either way around, and a corner that repeats the next is skipped.
 - Changes compare printed times: the first arrival, the last clearing, the number of visits, and the
   breaks between them. A place with no change isn't listed.
-- An old visit that was over when the new track starts isn't a change. It's marked "(past)" if its
-  place is listed for another reason. Nor is it a change that a storm which was due has arrived.
+- An old visit is past if its clearing isn't marked `>=`, and is before the new track's first minute,
+  or at that minute with the storm not over the place. README.md gives the two exceptions.
+- A past visit isn't a change, unless it has ended early. Nor is it a change that a storm which was
+  due has arrived.
 - The storm is over a place when the new track starts only if its arrival is marked `<=`. So a place
   can be "now clear at minute 10" and have a visit at 10, which was rounded down.
 - An old visit that lies beyond the end of the new track is never reported as called off. The

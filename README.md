@@ -80,6 +80,18 @@ The storm may have left before N, and it may come back. The other old visits are
                  18 to 20                   arrives 2 min earlier
                                             clears 2 min earlier
 
+**A storm that is late.** When all of a place's old visits are past and it has new ones, its last
+old visits don't count as past after all: as many as it has new ones, or all if there are fewer.
+They lose the mark, and are compared with the new ones.
+
+    town  Ashby  10 to 20  <=22 to 25  clears 5 min later
+
+**The limit.** The program doesn't know what the storm did before the new track starts, so near that
+minute it may pair the wrong visits. The Was and Now columns are what to trust. For example, a track
+that starts in a break which the old timetable rounded shut reports a later arrival, though the
+storm is the same. And if a past visit lingers while another is still to come, the lingering one is
+compared with that other, and the storm is said to arrive earlier.
+
 ## What's proved
 
 - For any edge of the storm and any town or stretch of road, the time in which they touch between

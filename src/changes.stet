@@ -91,6 +91,10 @@ pub fn past_count(previous: [Visit], current: [Visit], minutes: Span) -> Int {
   claim every visit in previous[..result] { visit.arrives.minute <= minutes.first }
 
   over = over_count(previous, current, minutes)
+
+  // If they were all due to be over, any new visits are the last of them, running late.
+  if over == previous.size { return over - min(current.size, over) }
+
   if has_ended_early(previous[over..], current, minutes) { over + 1 } else { over }
 }
 
