@@ -12,6 +12,7 @@
    in the right direction for the visits that are compared. README.md gives the limit on pairing.
 7. A mistake in a file is refused with its line. It never yields part of a timetable.
 8. If I had any visit in the previous forecast, I'm never called "newly in the path".
+9. A forecast compared with itself has no changes.
 
 ## Other rules
 - The outline is drawn on the map, where the storm is at the track's first minute. It isn't a shape

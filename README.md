@@ -102,11 +102,19 @@ compared with that other, and the storm is said to arrive earlier.
 - If no change is found for a place, its old and new visits agree at every time after the new track
   starts. A shift in minutes is the new time minus the old, and isn't called exact if either is
   marked `<=` or `>=`.
+- A place is "newly in the path" just when it has a visit now, and had none before.
+- A place is never "now clear" if its new timetable starts with `<=`. A visit that was due after the
+  new track starts is never counted as past.
+- "Now not reached" needs an old visit that was still to come within the new track, and no new ones.
+  That only a place's last visit can be marked `>=`, which this relies on, is only tested.
+- A timetable has no changes from itself. That a visit which clears by the track's first minute is
+  marked `<=` there, which this relies on, is only tested.
 
 ## What's only tested
 
 - The time that a place spends wholly inside the storm, the `<=` and `>=` marks, turning corners and
   track points into edges and moves, and refusing an outline that touches itself. The tests compare
   these, and each place's whole list of visits, with a separate slow model on random storms.
-- Reading the files, choosing which old and new times to compare, and the printed text.
+- Reading the files, choosing which old and new times to compare, and the printed text. The rules
+  for an early and a late storm are tried on random timetables that are reissued minute by minute.
 - A large run, with 100,000 visits from an outline of 4,002 corners.

@@ -58,6 +58,15 @@ pub fn changes(previous: [Visit], current: [Visit], minutes: Span) -> List<Chang
     }
   }
 
+  // A timetable has no changes from itself. Any of its visits that ends by the track's start is the
+  // storm being there at that instant.
+  claim if previous == current and every visit in current {
+    visit.clears.minute > minutes.first
+      or visit.arrives == Time { minute: minutes.first, is_open: true }
+  } {
+    result.is_empty()
+  }
+
   // A place is newly in the path just when it has a visit now, and had none at all.
   claim result.has(:added) == (previous.is_empty() and not current.is_empty())
 

@@ -1,4 +1,5 @@
 import random
+import ./changes { changes }
 import ./model { Printed }
 import ./scenes { random_scene }
 import ./forecast { TrackPoint }
@@ -96,6 +97,17 @@ test "visits match the model's" (seed: u64) {
     })
 
     expect (scene, found) == (scene, scene.timetable())
+  }
+}
+
+test "a storm's visits have no changes from themselves" (seed: u64) {
+  var rng = random.new(seed)
+  for _ in 0..20 {
+    scene = random_scene(edit rng)
+    place = if scene.place is [(x, y)] { town(x, y) } else { road(scene.place) }
+    forecast = storm(scene.corners, scene.track)
+    found = visits(forecast, place)
+    expect (scene, changes(found, found, forecast.minutes())) == (scene, [])
   }
 }
 
