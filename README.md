@@ -63,7 +63,7 @@ to 64 bits, on a flat map in any one unit. Blank lines and lines that start with
 
 Changes compare printed times. An old visit that's marked **(past)** is taken to have been over when
 the new track starts, and isn't compared with the new visits. Usually that's because it was due to
-clear by then.
+clear by then. That alone isn't a change, so it only shows if its place is listed for another reason.
 
 **A visit that has ended early.** A place's first old visit that isn't past counts as past too when
 all of these are true:
