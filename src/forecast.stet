@@ -16,13 +16,26 @@ pub data Forecast { outline: Outline, track: Track }
 pub data Leg { minutes: Span, slide: Slide }
 
 pub fn Forecast.minutes(self) -> Span {
+  claim result.first == @track[0].minute and result.last == @track[@track.size - 1].minute
+
   Span { first: @track[0].minute, last: @track[@track.size - 1].minute }
 }
 
-pub fn Forecast.leg_count(self) -> Int { @track.size - 1 }
+pub fn Forecast.leg_count(self) -> Int {
+  claim result + 1 == @track.size
+
+  @track.size - 1
+}
 
 pub fn Forecast.leg(self, at: Int) -> Leg {
   require 0 <= at < @leg_count()
+
+  // The leg runs from one track point's minute to the next one's.
+  claim result.minutes.first == @track[at].minute and result.minutes.last == @track[at + 1].minute
+
+  // What was drawn at the track's first position is at each of those two points in turn.
+  claim result.slide.from.leads(@track[0].position, @track[at].position)
+  claim result.slide.to.leads(@track[0].position, @track[at + 1].position)
 
   origin = @track[0].position
   (start, end) = (@track[at], @track[at + 1])

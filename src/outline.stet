@@ -1,19 +1,46 @@
 // A storm's outline: a polygon that doesn't cross or touch itself.
 import big { Integer }
 import ./contact { Slide, touches_at_rest }
-import ./plane { Bounds, Point, Segment, bounds_around }
+import ./plane { Bounds, Point, Segment, are_joined, bounds_around, form_a_loop }
 import ./window { Fraction }
 
 pub type Outline { pub readonly edges: List<Segment>, pub readonly bounds: Bounds }
+  claim form_a_loop(@edges)
   claim every edge in @edges { @bounds.holds(edge.bounds()) }
 
 pub type Flaw = too_few_corners | touches_itself(Segment, Segment)
 
+// The line from a corner to the next, or from the last corner back to the first.
+spec fn side_from(corners: [Point], at: Int) -> Segment {
+  require 0 <= at < corners.size
+
+  Segment { from: corners[at], to: corners[if at + 1 < corners.size { at + 1 } else { 0 }] }
+}
+
+// The sides from the first `count` corners, in order, apart from those with no length.
+spec fn sides(corners: [Point], count: Int) -> [Segment] {
+  require 0 <= count <= corners.size
+
+  if count == 0 { return [] }
+  side = side_from(corners, count - 1)
+  if side.from == side.to { sides(corners, count - 1) } else { sides(corners, count - 1) + [side] }
+}
+
 // The corners may run either way around. One that repeats the next is skipped, so the last may
 // repeat the first.
 pub fn Outline.new(corners: [Point]) -> Outline {
+  // Each side that was drawn is an edge, unless it has no length, and there are no other edges.
+  claim if succeeds { result.edges == sides(corners, corners.size) }
+
   var edges = List<Segment>()
   for at, from in corners {
+    invariant edges == sides(corners, at)
+    invariant are_joined(edges)
+    invariant if at > 0 and edges.is_empty() { side_from(corners, at - 1).to == corners[0] }
+    invariant if edges.last() is some(latest) {
+      at > 0 and edges[0].from == corners[0] and latest.to == side_from(corners, at - 1).to
+    }
+
     to = corners[(at + 1) % corners.size]
     if from != to { edges.push(Segment { from, to }) }
   }

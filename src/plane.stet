@@ -7,6 +7,10 @@ pub type Distance = i128 where -0xffff_ffff_ffff_ffff <= it <= 0xffff_ffff_ffff_
 
 pub data Offset { x: Distance, y: Distance }
 
+pub spec fn Offset.leads(self, from: Point, to: Point) -> Bool {
+  from.x + @x == to.x and from.y + @y == to.y
+}
+
 pub fn Point.offset_to(self, other: Point) -> Offset {
   Offset { x: i128(other.x) - @x, y: i128(other.y) - @y }
 }
@@ -15,6 +19,16 @@ pub fn Point.offset_to(self, other: Point) -> Offset {
 pub data Segment { from: Point, to: Point }
 
 pub fn Segment.dot(point: Point) -> Segment { Segment { from: point, to: point } }
+
+// Whether each segment starts where the one before it ends.
+pub spec fn are_joined(segments: [Segment]) -> Bool {
+  every at in 1..segments.size { segments[at - 1].to == segments[at].from }
+}
+
+// Whether the segments are joined, and end where they began.
+pub spec fn form_a_loop(segments: [Segment]) -> Bool {
+  segments.size > 0 and are_joined(segments) and segments[segments.size - 1].to == segments[0].from
+}
 
 // Returns an offset at a right angle to the segment, toward its left. It's zero for a dot.
 pub fn Segment.normal(self) -> Offset {
