@@ -1,6 +1,7 @@
 // A storm's outline: a polygon that doesn't cross or touch itself.
 import big { Integer }
 import ./contact { Slide, touches_at_rest }
+import ./inside { Spot, floor_settles_most_edges }
 import ./plane { Bounds, Point, Segment, are_joined, bounds_around, form_a_loop }
 import ./window { Fraction }
 
@@ -78,27 +79,41 @@ fn doubles_back(edge: Segment, next: Segment) -> Bool {
 // Whether `point` is inside the outline at an instant of a slide. If it's exactly on an edge, the
 // answer may be either.
 pub fn Outline.surrounds(self, point: Point, slide: Slide, instant: Fraction) -> Bool {
-  // Seen from the storm, it's the point that moves, the opposite way.
-  (start_x, end_x) = (point.x - slide.from.x, point.x - slide.to.x)
-  (start_y, end_y) = (point.y - slide.from.y, point.y - slide.to.y)
+  claim result == Spot.under(point, slide, instant.ratio()).is_inside(@edges)
 
-  // A corner is a whole number, so it's beyond the point just when it's beyond the point's floor.
-  floor_x = instant.floor_between(start_x, end_x)
-  floor_y = instant.floor_between(start_y, end_y)
+  // Seen from the storm, it's the point that moves, the opposite way.
+  floor_x = instant.floor_between(point.x - slide.from.x, point.x - slide.to.x)
+  floor_y = instant.floor_between(point.y - slide.from.y, point.y - slide.to.y)
 
   // A ray that goes east from a point inside crosses an odd number of edges.
-  crossings = @edges.count(edge => {
-    is_rising = edge.to.y > floor_y
-    if is_rising == (edge.from.y > floor_y) { return false }
-    if min(edge.from.x, edge.to.x) > floor_x { return true }
-    if max(edge.from.x, edge.to.x) <= floor_x { return false }
+  @edges.count(edge => ray_crosses(edge, point, slide, instant, floor_x, floor_y)) % 2 == 1
+}
 
-    normal = edge.normal()
-    x = instant.between(start_x - edge.from.x, end_x - edge.from.x)
-    y = instant.between(start_y - edge.from.y, end_y - edge.from.y)
-    side = x.mul(Integer.from_i128(normal.x)).add(y.mul(Integer.from_i128(normal.y)))
-    is_rising == (side.sign() > 0)
-  })
+// A corner is a whole number, so it's beyond the point just when it's beyond the point's floor.
+// That settles most edges without exact arithmetic.
+fn ray_crosses(
+  edge: Segment,
+  point: Point,
+  slide: Slide,
+  instant: Fraction,
+  floor_x: i128,
+  floor_y: i128,
+) -> Bool {
+  spec spot = Spot.under(point, slide, instant.ratio())
+  proved require spot.rounds_down_to(floor_x, floor_y)
+  claim result == spot.ray_crosses(edge)
 
-  crossings % 2 == 1
+  proof floor_settles_most_edges(spot, edge, floor_x, floor_y)
+  is_rising = edge.to.y > floor_y
+  if is_rising == (edge.from.y > floor_y) { return false }
+  if min(edge.from.x, edge.to.x) > floor_x { return true }
+  if max(edge.from.x, edge.to.x) <= floor_x { return false }
+
+  (normal, drawn) = (edge.normal(), edge.from.offset_to(point))
+  x = instant.between(drawn.x - slide.from.x, drawn.x - slide.to.x)
+  y = instant.between(drawn.y - slide.from.y, drawn.y - slide.to.y)
+  side = x.mul(Integer.from_i128(normal.x)).add(y.mul(Integer.from_i128(normal.y)))
+  prove side.value() == spot.side_of(edge)
+  order = side.compare(Integer.from_int(0))
+  if is_rising { order > 0 } else { order < 0 }
 }

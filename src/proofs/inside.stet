@@ -1,0 +1,33 @@
+// Facts about rays and the edges that they cross.
+part of inside
+
+// A line from `from_x, from_y` up to `to_x, to_y` passes 0,0 on the side where both of its ends
+// are.
+proof fn passes_beside(from_x: Int, from_y: Int, to_x: Int, to_y: Int) {
+  claim if from_y <= 0 < to_y and from_x > 0 and to_x > 0 { from_x * to_y > to_x * from_y }
+  claim if from_y <= 0 < to_y and from_x <= 0 and to_x <= 0 { from_x * to_y <= to_x * from_y }
+}
+
+pub proof fn floor_settles_most_edges(spot: Spot, edge: Segment, x: Int, y: Int) {
+  require spot.rounds_down_to(x, y)
+  claim (edge.from.y > y) == (edge.from.y * spot.scale > spot.y)
+  claim (edge.to.y > y) == (edge.to.y * spot.scale > spot.y)
+  claim if (edge.from.y > y) != (edge.to.y > y) and min(edge.from.x, edge.to.x) > x {
+    spot.ray_crosses(edge)
+  }
+
+  claim if max(edge.from.x, edge.to.x) <= x { not spot.ray_crosses(edge) }
+
+  (from_x, from_y) = (edge.from.x * spot.scale - spot.x, edge.from.y * spot.scale - spot.y)
+  (to_x, to_y) = (edge.to.x * spot.scale - spot.x, edge.to.y * spot.scale - spot.y)
+  prove (edge.from.x > x) == (from_x > 0) and (edge.to.x > x) == (to_x > 0)
+  prove (edge.from.y > y) == (from_y > 0) and (edge.to.y > y) == (to_y > 0)
+  same_sign(spot.side_of(edge), spot.scale, from_x * to_y - to_x * from_y)
+  passes_beside(from_x, from_y, to_x, to_y)
+  passes_beside(to_x, to_y, from_x, from_y)
+}
+
+proof fn same_sign(number: Int, factor: Int, product: Int) {
+  require factor > 0, number * factor == product
+  claim (number > 0) == (product > 0) and (number < 0) == (product < 0)
+}
