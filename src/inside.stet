@@ -1,8 +1,8 @@
 // What it means for a point to be inside a loop of edges. Only claims use this.
-part proofs/inside
+part proofs/inside, proofs/crossing
 
-import ./contact { Slide }
-import ./plane { Point, Segment }
+import ./contact { Pair, Slide, Vector, cross }
+import ./plane { Point, Segment, are_joined, form_a_loop }
 import ./window { Ratio }
 
 // The point `x / scale, y / scale`, which may lie between whole-number positions.

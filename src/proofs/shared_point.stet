@@ -1,19 +1,19 @@
 // If no axis shows a gap, the segments share a point. The proof works that point out.
 part of contact
 
-spec data Vector { x: Int, y: Int }
+pub spec data Vector { x: Int, y: Int }
 
-spec fn cross(a: Vector, b: Vector) -> Int { a.x * b.y - a.y * b.x }
+pub spec fn cross(a: Vector, b: Vector) -> Int { a.x * b.y - a.y * b.x }
 
 spec fn Vector.flipped(self) -> Vector { Vector { x: @y, y: @x } }
 
 // The segments run along `u` and `v`, and the second starts `w / d` from where the first does.
-spec data Pair { u: Vector, v: Vector, w: Vector, d: Int }
+pub spec data Pair { u: Vector, v: Vector, w: Vector, d: Int }
 
 // The points that are `s / (k * d)` of the way along the first and `t / (k * d)` along the second.
-spec data Solution { k: Int, s: Int, t: Int }
+pub spec data Solution { k: Int, s: Int, t: Int }
 
-spec fn Solution.solves(self, pair: Pair) -> Bool {
+pub spec fn Solution.solves(self, pair: Pair) -> Bool {
   @k > 0
     and 0 <= @s <= @k * pair.d
     and 0 <= @t <= @k * pair.d
@@ -26,7 +26,7 @@ spec fn reaches(u: Int, v: Int, w: Int, d: Int) -> Bool {
   (min(0, u) - max(0, v)) * d <= w <= (max(0, u) - min(0, v)) * d
 }
 
-spec fn Pair.has_no_gap(self) -> Bool {
+pub spec fn Pair.has_no_gap(self) -> Bool {
   @d > 0
     and reaches(@u.x, @v.x, @w.x, @d)
     and reaches(@u.y, @v.y, @w.y, @d)
@@ -66,7 +66,7 @@ proof fn y_follows_x(pair: Pair, k: Int, s: Int, t: Int) {
   claim s * pair.u.y - t * pair.v.y == k * pair.w.y
 }
 
-spec fn Pair.solution(self) -> Solution {
+pub spec fn Pair.solution(self) -> Solution {
   require @has_no_gap()
   claim result.solves(self)
 
