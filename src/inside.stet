@@ -18,6 +18,17 @@ pub spec fn Spot.under(point: Point, slide: Slide, instant: Ratio) -> Spot {
   }
 }
 
+// The same for the point that's `fraction` of the way along a segment.
+pub spec fn Spot.along(segment: Segment, fraction: Ratio, slide: Slide, instant: Ratio) -> Spot {
+  Spot {
+    x: fraction.between(segment.from.x, segment.to.x) * instant.denominator
+      - instant.between(slide.from.x, slide.to.x) * fraction.denominator,
+    y: fraction.between(segment.from.y, segment.to.y) * instant.denominator
+      - instant.between(slide.from.y, slide.to.y) * fraction.denominator,
+    scale: fraction.denominator * instant.denominator,
+  }
+}
+
 pub spec fn Spot.rounds_down_to(self, x: Int, y: Int) -> Bool {
   x * @scale <= @x < (x + 1) * @scale and y * @scale <= @y < (y + 1) * @scale
 }

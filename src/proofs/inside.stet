@@ -31,3 +31,15 @@ proof fn same_sign(number: Int, factor: Int, product: Int) {
   require factor > 0, number * factor == product
   claim (number > 0) == (product > 0) and (number < 0) == (product < 0)
 }
+
+pub proof fn scale_is_ignored(edges: [Segment], spot: Spot, factor: Int, same: Spot) {
+  require factor > 0
+  require same.x == spot.x * factor, same.y == spot.y * factor, same.scale == spot.scale * factor
+  claim spot.is_inside(edges) == same.is_inside(edges)
+
+  prove every edge in edges { spot.ray_crosses(edge) == same.ray_crosses(edge) } by {
+    same_sign(spot.side_of(edge), factor, same.side_of(edge))
+    same_sign(edge.from.y * spot.scale - spot.y, factor, edge.from.y * same.scale - same.y)
+    same_sign(edge.to.y * spot.scale - spot.y, factor, edge.to.y * same.scale - same.y)
+  }
+}
