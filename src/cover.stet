@@ -1,11 +1,13 @@
 // What it means for the storm to be over a place at an instant. Only claims use this.
 part proofs/cover
 
-import ./contact { Meeting, Slide, Solution, touch_at }
-import ./inside { Spot, edge_and_path, scale_is_ignored, way_out_meets_an_edge }
+import ./contact { Meeting, Slide, Solution, stays_between, touch_at }
+import ./inside {
+  Spot, edge_and_path, inside_is_within_bounds, scale_is_ignored, way_out_meets_an_edge,
+}
 import ./outline { Outline }
 import ./places { Place }
-import ./plane { Segment }
+import ./plane { Bounds, Segment }
 import ./window { Ratio }
 
 // Whether any point of the place is on the storm's edge, or inside it.

@@ -13,7 +13,7 @@ pub type Track = List<TrackPoint>
 pub data Forecast { outline: Outline, track: Track }
 
 // The storm's move from one track point to the next. Its offsets are from where it was drawn.
-pub data Leg { minutes: Span, slide: Slide }
+pub data Leg { minutes: Span, slide: Slide } where minutes.first < minutes.last
 
 pub fn Forecast.minutes(self) -> Span {
   claim result.first == @track[0].minute and result.last == @track[@track.size - 1].minute

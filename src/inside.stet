@@ -2,7 +2,7 @@
 part proofs/inside, proofs/crossing
 
 import ./contact { Pair, Slide, Vector, cross }
-import ./plane { Point, Segment, are_joined, form_a_loop }
+import ./plane { Bounds, Point, Segment, are_joined, form_a_loop }
 import ./window { Ratio }
 
 // The point `x / scale, y / scale`, which may lie between whole-number positions.

@@ -23,6 +23,16 @@ pub spec fn covers_half(spans: [Span], halves: i128) -> Bool {
   any span in spans { 2 * span.first <= halves <= 2 * span.last }
 }
 
+// Whether one of the spans holds all of the minute that starts at `minute`.
+pub spec fn covers_minute(spans: [Span], minute: Int) -> Bool {
+  any span in spans { span.first <= minute < span.last }
+}
+
+// Whether this lasts a while, and shares no more than its ends with any of the spans.
+pub spec fn Span.is_gap_in(self, spans: [Span]) -> Bool {
+  @first < @last and every span in spans { span.last <= @first or @last <= span.first }
+}
+
 // Puts spans in order, and joins those that overlap or share an end.
 pub fn merge(spans: [Span]) -> List<Span> {
   claim are_apart(result)
@@ -33,6 +43,12 @@ pub fn merge(spans: [Span]) -> List<Span> {
   // No time is added, so a gap between two visits is never closed.
   claim every halves: i128 {
     if covers_half(result, halves) { covers_half(spans, halves) }
+  }
+
+  // Each end is one that was given.
+  claim every span in result {
+    (any given in spans { given.first == span.first })
+      and any given in spans { given.last == span.last }
   }
 
   ordered = spans.sorted_by(span => span.first)
@@ -54,8 +70,22 @@ pub fn merge(spans: [Span]) -> List<Span> {
 
 // Returns the stretches of `whole` that lie between the spans, which must be merged and inside it.
 pub fn gaps(spans: [Span], whole: Span) -> List<Span> {
+  proved require are_apart(spans) and every span in spans { whole.holds(span) }
+  claim every gap in result { gap.is_gap_in(spans) and whole.holds(gap) }
+
+  // Every minute is in a span or in a gap.
+  claim every minute in whole.first..whole.last {
+    covers_minute(spans, minute) or covers_minute(result, minute)
+  }
+
   var found = List<Span>(), reached = whole.first
-  for span in spans {
+  for at, span in spans {
+    invariant reached == if at == 0 { whole.first } else { spans[at - 1].last }
+    invariant every gap in found { gap.is_gap_in(spans) and whole.holds(gap) }
+    invariant every minute in whole.first..reached {
+      covers_minute(spans, minute) or covers_minute(found, minute)
+    }
+
     if reached < span.first { found.push(Span { first: reached, last: span.first }) }
     reached = span.last
   }

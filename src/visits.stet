@@ -3,15 +3,19 @@
 // The times at which the storm's edge touches the place are solved for exactly. Between them, the
 // place is wholly inside the storm or wholly outside it, so one point at one instant tells which.
 // Each piece can be rounded as it's found, since pieces of one visit still touch afterward.
-part proofs/visits
+part proofs/visits, proofs/gaps
 
 import ./contact { Meeting, Slide, meeting_overlaps_bounds, touching }
+import ./cover {
+  far_places_are_outside, is_covered, is_out_of_reach, is_touched, no_way_in_or_out_without_a_touch,
+  one_point_tells, starts_inside,
+}
 import ./forecast { Forecast, Leg }
 import ./outline { Outline }
 import ./places { Place }
-import ./plane { Offset, Segment, bounds_around }
-import ./spans { Span, are_apart, covers, gaps, merge }
-import ./window { Fraction }
+import ./plane { Bounds, Offset, Segment, bounds_around }
+import ./spans { Span, are_apart, covers, covers_minute, gaps, merge }
+import ./window { Fraction, Ratio, time_moves_forward }
 
 // A time as it's printed. It's open if the storm is over the place at that end of the track, so
 // that the real arrival may be earlier, or the real clearing later.
@@ -36,11 +40,29 @@ spec fn shows_every_touch(spans: [Span], outline: Outline, leg: Leg, place: Plac
   }
 }
 
+spec fn shows(spans: [Span], leg: Leg, instant: Ratio) -> Bool {
+  any span in spans { instant.falls_in(leg.minutes, span) }
+}
+
+// Whether the spans hold every instant of the leg at which any of the place is under the storm.
+spec fn shows_all_cover(spans: [Span], outline: Outline, leg: Leg, place: Place) -> Bool {
+  every instant: Ratio {
+    if instant.is_from_0_to_1() and is_covered(place, outline, leg.slide, instant) {
+      shows(spans, leg, instant)
+    }
+  }
+}
+
 // Returns the storm's visits to a place, in order.
 pub fn visits(forecast: Forecast, place: Place) -> List<Visit> {
   // Whenever the storm's edge touches the place, that instant is within a visit.
   claim every at in 0..forecast.leg_count() {
     shows_every_touch(result.map(visit => visit.span()), forecast.outline, forecast.leg(at), place)
+  }
+
+  // So is every instant at which any of the place is inside the storm.
+  claim every at in 0..forecast.leg_count() {
+    shows_all_cover(result.map(visit => visit.span()), forecast.outline, forecast.leg(at), place)
   }
 
   // Visits are in order, and their printed intervals don't touch.
@@ -73,6 +95,10 @@ fn stormy_spans(forecast: Forecast, place: Place) -> List<Span> {
     shows_every_touch(result, forecast.outline, forecast.leg(at), place)
   }
 
+  claim every at in 0..forecast.leg_count() {
+    shows_all_cover(result, forecast.outline, forecast.leg(at), place)
+  }
+
   claim are_apart(result)
 
   bounds = bounds_around(place.segments)
@@ -82,7 +108,12 @@ fn stormy_spans(forecast: Forecast, place: Place) -> List<Span> {
       shows_every_touch(found, forecast.outline, forecast.leg(done), place)
     }
 
+    invariant every done in 0..at {
+      shows_all_cover(found, forecast.outline, forecast.leg(done), place)
+    }
+
     leg = forecast.leg(at)
+    proof far_places_are_never_covered(found, forecast.outline, leg, place, bounds)
     if forecast.outline.bounds.swept(leg.slide.from, leg.slide.to).overlaps(bounds) {
       found.append(spans_on_leg(forecast.outline, leg, place))
     }
@@ -93,18 +124,23 @@ fn stormy_spans(forecast: Forecast, place: Place) -> List<Span> {
 
 fn spans_on_leg(outline: Outline, leg: Leg, place: Place) -> List<Span> {
   claim shows_every_touch(result, outline, leg, place)
+  claim shows_all_cover(result, outline, leg, place)
+  claim every span in result { leg.minutes.holds(span) }
 
   on_edge = merge(place.segments.flat_map(segment => edge_contacts(outline, leg, segment)))
-  inside = gaps(on_edge, leg.minutes).filter(gap => {
+  between = gaps(on_edge, leg.minutes)
+  inside = between.filter(gap => {
     outline.surrounds(place.segments[0].from, leg.slide, half_a_minute_into(gap, leg.minutes))
   })
 
+  proof edges_and_gaps_show_all_cover(on_edge, between, inside, outline, leg, place)
   on_edge + inside
 }
 
 // Returns a span for each edge of the outline that touches the segment during the leg.
 fn edge_contacts(outline: Outline, leg: Leg, segment: Segment) -> List<Span> {
   claim every edge in outline.edges { shows_touches(result, edge, leg, segment) }
+  claim every span in result { leg.minutes.holds(span) }
 
   if not outline.bounds.swept(leg.slide.from, leg.slide.to).overlaps(segment.bounds()) { return [] }
 
@@ -120,6 +156,8 @@ fn edge_contacts(outline: Outline, leg: Leg, segment: Segment) -> List<Span> {
 
 // An edge may touch the place at a gap's ends, but not half a minute in.
 fn half_a_minute_into(gap: Span, leg: Span) -> Fraction {
+  claim result.ratio() == half_past(gap.first, leg)
+
   Fraction(2 * (i128(gap.first) - leg.first) + 1, 2 * (i128(leg.last) - leg.first))
 }
 

@@ -186,7 +186,7 @@ pub fn Window.rounded_out(self, minutes: Span) -> Span {
   Span { first, last }
 }
 
-proof fn time_moves_forward(early: Ratio, late: Ratio, minutes: Span, minute: Int) {
+pub proof fn time_moves_forward(early: Ratio, late: Ratio, minutes: Span, minute: Int) {
   require early.is_from_0_to_1(), late.is_from_0_to_1(), early.is_at_most(late)
   claim if minute * early.denominator <= early.between(minutes.first, minutes.last) {
     minute * late.denominator <= late.between(minutes.first, minutes.last)

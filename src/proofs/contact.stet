@@ -31,7 +31,7 @@ spec fn shows_no_gap(instant: Ratio, edge: Segment, slide: Slide, fixed: Segment
     and shadows_overlap(north, instant, edge, slide, fixed)
 }
 
-proof fn stays_between(fraction: Ratio, start: Int, end: Int) {
+pub proof fn stays_between(fraction: Ratio, start: Int, end: Int) {
   require fraction.is_from_0_to_1()
   claim min(start, end) * fraction.denominator <= fraction.between(start, end)
   claim fraction.between(start, end) <= max(start, end) * fraction.denominator

@@ -210,3 +210,42 @@ proof fn rescaling_keeps_order(ratio: Ratio, factor: Int, other: Ratio) {
   claim rescaled(ratio, factor).is_at_most(other) == ratio.is_at_most(other)
   claim other.is_at_most(rescaled(ratio, factor)) == other.is_at_most(ratio)
 }
+
+pub spec fn is_out_of_reach(bounds: Bounds, drawn: Bounds, slide: Slide) -> Bool {
+  bounds.right < drawn.left + min(slide.from.x, slide.to.x)
+    or bounds.left > drawn.right + max(slide.from.x, slide.to.x)
+    or bounds.top < drawn.bottom + min(slide.from.y, slide.to.y)
+    or bounds.bottom > drawn.top + max(slide.from.y, slide.to.y)
+}
+
+pub proof fn far_places_are_outside(
+  place: Place,
+  bounds: Bounds,
+  outline: Outline,
+  slide: Slide,
+  instant: Ratio,
+) {
+  require instant.is_from_0_to_1(), bounds.holds(place.segments[0].bounds())
+  require is_out_of_reach(bounds, outline.bounds, slide)
+  claim not starts_inside(place, outline, slide, instant)
+
+  if starts_inside(place, outline, slide, instant) {
+    inside_is_within_bounds(
+      outline.edges,
+      outline.bounds,
+      Spot.under(place.segments[0].from, slide, instant),
+    )
+    (point, drawn) = (place.segments[0].from, outline.bounds)
+    is_swept_over(point.x, drawn.left, drawn.right, slide.from.x, slide.to.x, instant)
+    is_swept_over(point.y, drawn.bottom, drawn.top, slide.from.y, slide.to.y, instant)
+  }
+}
+
+proof fn is_swept_over(point: Int, low: Int, high: Int, from: Int, to: Int, instant: Ratio) {
+  require instant.is_from_0_to_1()
+  require low * instant.denominator <= point * instant.denominator - instant.between(from, to)
+  require point * instant.denominator - instant.between(from, to) <= high * instant.denominator
+  claim low + min(from, to) <= point <= high + max(from, to)
+
+  stays_between(instant, from, to)
+}

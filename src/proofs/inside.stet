@@ -43,3 +43,30 @@ pub proof fn scale_is_ignored(edges: [Segment], spot: Spot, factor: Int, same: S
     same_sign(edge.to.y * spot.scale - spot.y, factor, edge.to.y * same.scale - same.y)
   }
 }
+
+// From west of them all, a ray crosses every edge that passes its height.
+proof fn ray_crosses_a_chain(edges: [Segment], spot: Spot, x: Int, y: Int) {
+  require edges.size > 0, are_joined(edges), spot.rounds_down_to(x, y)
+  require every edge in edges { min(edge.from.x, edge.to.x) > x }
+  claim spot.is_inside(edges) == ((edges[0].from.y > y) != (edges[edges.size - 1].to.y > y))
+
+  floor_settles_most_edges(spot, edges[edges.size - 1], x, y)
+  last_edge_flips(edges, spot)
+  if edges.size > 1 { ray_crosses_a_chain(edges[..edges.size - 1], spot, x, y) }
+}
+
+pub proof fn inside_is_within_bounds(edges: [Segment], bounds: Bounds, spot: Spot) {
+  require form_a_loop(edges), every edge in edges { bounds.holds(edge.bounds()) }
+  require spot.scale > 0, spot.is_inside(edges)
+  claim bounds.left * spot.scale <= spot.x <= bounds.right * spot.scale
+  claim bounds.bottom * spot.scale <= spot.y <= bounds.top * spot.scale
+
+  (x, y) = (spot.x.floor_div(spot.scale), spot.y.floor_div(spot.scale))
+  prove spot.rounds_down_to(x, y)
+  if x < bounds.left { ray_crosses_a_chain(edges, spot, x, y) }
+  if edges.first_where(edge => spot.ray_crosses(edge)) is some(crossed) {
+    floor_settles_most_edges(spot, crossed, x, y)
+  }
+
+  prove bounds.left <= x < bounds.right and bounds.bottom <= y < bounds.top
+}
