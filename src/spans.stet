@@ -28,6 +28,16 @@ pub spec fn covers_minute(spans: [Span], minute: Int) -> Bool {
   any span in spans { span.first <= minute < span.last }
 }
 
+pub spec fn covers_instant(spans: [Span], minute: Int) -> Bool {
+  any span in spans { span.first <= minute <= span.last }
+}
+
+// Whether all of this span's time is in one of the pieces or another.
+pub spec fn Span.is_made_of(self, pieces: [Span]) -> Bool {
+  (every minute in @first..=@last { covers_instant(pieces, minute) })
+    and every minute in @first..@last { covers_minute(pieces, minute) }
+}
+
 // Whether this lasts a while, and shares no more than its ends with any of the spans.
 pub spec fn Span.is_gap_in(self, spans: [Span]) -> Bool {
   @first < @last and every span in spans { span.last <= @first or @last <= span.first }
@@ -45,11 +55,7 @@ pub fn merge(spans: [Span]) -> List<Span> {
     if covers_half(result, halves) { covers_half(spans, halves) }
   }
 
-  // Each end is one that was given.
-  claim every span in result {
-    (any given in spans { given.first == span.first })
-      and any given in spans { given.last == span.last }
-  }
+  claim every span in result { span.is_made_of(spans) }
 
   ordered = spans.sorted_by(span => span.first)
   var merged = List<Span>()
@@ -65,7 +71,28 @@ pub fn merge(spans: [Span]) -> List<Span> {
     }
   }
 
+  prove every span in merged { span.is_made_of(spans) } by {
+    halves_are_enough(span, merged, spans)
+  }
+
   merged
+}
+
+proof fn halves_are_enough(span: Span, merged: [Span], spans: [Span]) {
+  require merged.has(span)
+  require every halves: i128 {
+    if covers_half(merged, halves) { covers_half(spans, halves) }
+  }
+
+  claim span.is_made_of(spans)
+
+  prove every minute in span.first..=span.last { covers_instant(spans, minute) } by {
+    prove covers_half(merged, 2 * minute)
+  }
+
+  prove every minute in span.first..span.last { covers_minute(spans, minute) } by {
+    prove covers_half(merged, 2 * minute + 1)
+  }
 }
 
 // Returns the stretches of `whole` that lie between the spans, which must be merged and inside it.

@@ -3,9 +3,9 @@
 // The times at which the storm's edge touches the place are solved for exactly. Between them, the
 // place is wholly inside the storm or wholly outside it, so one point at one instant tells which.
 // Each piece can be rounded as it's found, since pieces of one visit still touch afterward.
-part proofs/visits, proofs/gaps
+part proofs/visits, proofs/gaps, proofs/needed
 
-import ./contact { Meeting, Slide, meeting_overlaps_bounds, touching }
+import ./contact { Meeting, Slide, meeting_overlaps_bounds, touch_at, touching }
 import ./cover {
   far_places_are_outside, is_covered, is_out_of_reach, is_touched, no_way_in_or_out_without_a_touch,
   one_point_tells, starts_inside,
@@ -15,7 +15,7 @@ import ./outline { Outline }
 import ./places { Place }
 import ./plane { Bounds, Offset, Segment, bounds_around }
 import ./spans { Span, are_apart, covers, covers_minute, gaps, merge }
-import ./window { Fraction, Ratio, time_moves_forward }
+import ./window { Fraction, Ratio, Window, time_moves_forward }
 
 // A time as it's printed. It's open if the storm is over the place at that end of the track, so
 // that the real arrival may be earlier, or the real clearing later.
@@ -53,6 +53,27 @@ spec fn shows_all_cover(spans: [Span], outline: Outline, leg: Leg, place: Place)
   }
 }
 
+// Whether the storm is over the place at some instant that's strictly between two minutes.
+spec fn has_contact(forecast: Forecast, place: Place, after: Int, before: Int) -> Bool {
+  any at in 0..forecast.leg_count() {
+    has_contact_on_leg(forecast.outline, forecast.leg(at), place, after, before)
+  }
+}
+
+spec fn has_contact_on_leg(
+  outline: Outline,
+  leg: Leg,
+  place: Place,
+  after: Int,
+  before: Int,
+) -> Bool {
+  any instant: Ratio {
+    instant.is_from_0_to_1()
+      and instant.falls_between(leg.minutes, after, before)
+      and is_covered(place, outline, leg.slide, instant)
+  }
+}
+
 // Returns the storm's visits to a place, in order.
 pub fn visits(forecast: Forecast, place: Place) -> List<Visit> {
   // Whenever the storm's edge touches the place, that instant is within a visit.
@@ -63,6 +84,19 @@ pub fn visits(forecast: Forecast, place: Place) -> List<Visit> {
   // So is every instant at which any of the place is inside the storm.
   claim every at in 0..forecast.leg_count() {
     shows_all_cover(result.map(visit => visit.span()), forecast.outline, forecast.leg(at), place)
+  }
+
+  // Each printed time is less than a minute from a real contact.
+  claim every visit in result {
+    has_contact(forecast, place, visit.arrives.minute - 1, visit.arrives.minute + 1)
+      and has_contact(forecast, place, visit.clears.minute - 1, visit.clears.minute + 1)
+  }
+
+  // Separate visits stay separate: no visit runs through a minute in which the place stays clear.
+  claim every visit in result {
+    every minute in visit.arrives.minute..visit.clears.minute {
+      has_contact(forecast, place, minute, minute + 1)
+    }
   }
 
   // Visits are in order, and their printed intervals don't touch.
@@ -99,6 +133,14 @@ fn stormy_spans(forecast: Forecast, place: Place) -> List<Span> {
     shows_all_cover(result, forecast.outline, forecast.leg(at), place)
   }
 
+  claim every span in result {
+    every minute in span.first..=span.last { has_contact(forecast, place, minute - 1, minute + 1) }
+  }
+
+  claim every span in result {
+    every minute in span.first..span.last { has_contact(forecast, place, minute, minute + 1) }
+  }
+
   claim are_apart(result)
 
   bounds = bounds_around(place.segments)
@@ -110,6 +152,10 @@ fn stormy_spans(forecast: Forecast, place: Place) -> List<Span> {
 
     invariant every done in 0..at {
       shows_all_cover(found, forecast.outline, forecast.leg(done), place)
+    }
+
+    invariant every span in found {
+      any done in 0..at { is_needed(span, forecast.outline, forecast.leg(done), place) }
     }
 
     leg = forecast.leg(at)
@@ -125,21 +171,58 @@ fn stormy_spans(forecast: Forecast, place: Place) -> List<Span> {
 fn spans_on_leg(outline: Outline, leg: Leg, place: Place) -> List<Span> {
   claim shows_every_touch(result, outline, leg, place)
   claim shows_all_cover(result, outline, leg, place)
+  claim every span in result { is_needed(span, outline, leg, place) }
   claim every span in result { leg.minutes.holds(span) }
 
-  on_edge = merge(place.segments.flat_map(segment => edge_contacts(outline, leg, segment)))
+  on_edge = spans_on_edge(outline, leg, place)
   between = gaps(on_edge, leg.minutes)
-  inside = between.filter(gap => {
+  inside = gaps_inside(between, outline, leg, place)
+  proof edges_and_gaps_show_all_cover(on_edge, between, inside, outline, leg, place)
+  prove every gap in inside { is_needed(gap, outline, leg, place) } by {
+    a_gap_inside_is_needed(gap, on_edge, outline, leg, place)
+  }
+
+  on_edge + inside
+}
+
+fn gaps_inside(between: [Span], outline: Outline, leg: Leg, place: Place) -> List<Span> {
+  claim every gap in result {
+    between.has(gap) and is_inside_during(gap, outline, leg, place)
+  }
+
+  claim every gap in between {
+    if is_inside_during(gap, outline, leg, place) { result.has(gap) }
+  }
+
+  between.filter(gap => {
     outline.surrounds(place.segments[0].from, leg.slide, half_a_minute_into(gap, leg.minutes))
   })
+}
 
-  proof edges_and_gaps_show_all_cover(on_edge, between, inside, outline, leg, place)
-  on_edge + inside
+// Returns the times in the leg at which the storm's edge touches the place.
+fn spans_on_edge(outline: Outline, leg: Leg, place: Place) -> List<Span> {
+  claim shows_every_touch(result, outline, leg, place)
+  claim are_apart(result)
+  claim every span in result { leg.minutes.holds(span) }
+  claim every span in result { is_needed(span, outline, leg, place) }
+
+  contacts = place.segments.flat_map(segment => edge_contacts(outline, leg, segment))
+  prove every span in contacts { is_needed(span, outline, leg, place) } by {
+    a_touch_is_needed(span, outline, leg, place)
+  }
+
+  merged = merge(contacts)
+  proof merged_spans_are_needed(contacts, merged, outline, leg, place)
+  merged
 }
 
 // Returns a span for each edge of the outline that touches the segment during the leg.
 fn edge_contacts(outline: Outline, leg: Leg, segment: Segment) -> List<Span> {
   claim every edge in outline.edges { shows_touches(result, edge, leg, segment) }
+  claim every span in result {
+    any edge in outline.edges { is_a_touch(span, edge, leg, segment) }
+  }
+
   claim every span in result { leg.minutes.holds(span) }
 
   if not outline.bounds.swept(leg.slide.from, leg.slide.to).overlaps(segment.bounds()) { return [] }
@@ -147,7 +230,9 @@ fn edge_contacts(outline: Outline, leg: Leg, segment: Segment) -> List<Span> {
   var found = List<Span>()
   for edge in outline.edges {
     if touching(edge, leg.slide, segment) is some(window) {
-      found.push(window.rounded_out(leg.minutes))
+      span = window.rounded_out(leg.minutes)
+      proof a_rounded_window_is_a_touch(span, window, edge, leg, segment)
+      found.push(span)
     }
   }
 

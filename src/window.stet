@@ -23,6 +23,11 @@ pub spec fn Ratio.falls_in(self, minutes: Span, span: Span) -> Bool {
   span.first * @denominator <= @between(minutes.first, minutes.last) <= span.last * @denominator
 }
 
+// Whether that time is later than the minute `after`, and earlier than the minute `before`.
+pub spec fn Ratio.falls_between(self, minutes: Span, after: Int, before: Int) -> Bool {
+  after * @denominator < @between(minutes.first, minutes.last) < before * @denominator
+}
+
 // A number from 0 to 1. Its terms are products of coordinates, which no fixed width would hold.
 pub type Fraction { pub readonly numerator: Integer, pub readonly denominator: Integer }
   claim @ratio().is_from_0_to_1()

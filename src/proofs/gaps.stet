@@ -7,6 +7,7 @@ spec fn half_past(minute: Int, leg: Span) -> Ratio {
 }
 
 spec fn is_inside_during(gap: Span, outline: Outline, leg: Leg, place: Place) -> Bool {
+  opaque
   starts_inside(place, outline, leg.slide, half_past(gap.first, leg.minutes))
 }
 
