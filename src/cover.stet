@@ -1,5 +1,5 @@
 // What it means for the storm to be over a place at an instant. Only claims use this.
-part proofs/cover
+part proofs/cover, proofs/position
 
 import ./contact { Meeting, Slide, Solution, stays_between, touch_at }
 import ./inside {
@@ -7,7 +7,7 @@ import ./inside {
 }
 import ./outline { Outline }
 import ./places { Place }
-import ./plane { Bounds, Segment }
+import ./plane { Bounds, Offset, Segment }
 import ./window { Ratio }
 
 // Whether any point of the place is on the storm's edge, or inside it.

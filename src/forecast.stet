@@ -32,6 +32,7 @@ pub fn Forecast.leg(self, at: Int) -> Leg {
 
   // The leg runs from one track point's minute to the next one's.
   claim result.minutes.first == @track[at].minute and result.minutes.last == @track[at + 1].minute
+  claim @minutes().holds(result.minutes)
 
   // What was drawn at the track's first position is at each of those two points in turn.
   claim result.slide.from.leads(@track[0].position, @track[at].position)

@@ -3,12 +3,12 @@
 // The times at which the storm's edge touches the place are solved for exactly. Between them, the
 // place is wholly inside the storm or wholly outside it, so one point at one instant tells which.
 // Each piece can be rounded as it's found, since pieces of one visit still touch afterward.
-part proofs/visits, proofs/gaps, proofs/needed
+part proofs/visits, proofs/gaps, proofs/needed, proofs/marks
 
 import ./contact { Meeting, Slide, meeting_overlaps_bounds, touch_at, touching }
 import ./cover {
   far_places_are_outside, is_covered, is_out_of_reach, is_touched, no_way_in_or_out_without_a_touch,
-  one_point_tells, starts_inside,
+  one_point_tells, only_position_matters, starts_inside,
 }
 import ./forecast { Forecast, Leg }
 import ./outline { Outline }
@@ -74,6 +74,14 @@ spec fn has_contact_on_leg(
   }
 }
 
+spec fn is_covered_at_start(forecast: Forecast, place: Place) -> Bool {
+  is_covered(place, forecast.outline, forecast.leg(0).slide, Ratio.zero())
+}
+
+spec fn is_covered_at_end(forecast: Forecast, place: Place) -> Bool {
+  is_covered(place, forecast.outline, forecast.leg(forecast.leg_count() - 1).slide, Ratio.one())
+}
+
 // Returns the storm's visits to a place, in order.
 pub fn visits(forecast: Forecast, place: Place) -> List<Visit> {
   // Whenever the storm's edge touches the place, that instant is within a visit.
@@ -102,6 +110,18 @@ pub fn visits(forecast: Forecast, place: Place) -> List<Visit> {
   // Visits are in order, and their printed intervals don't touch.
   claim are_apart(result.map(visit => visit.span()))
 
+  // The timetable starts with <= just when the storm is over the place as the track starts, and
+  // ends with >= just when it's still there as the track ends.
+  claim is_covered_at_start(forecast, place) == (result.size > 0 and result[0].arrives.is_open)
+  claim is_covered_at_end(forecast, place)
+    == (result.size > 0 and result[result.size - 1].clears.is_open)
+
+  // No time is outside the track, and only one at an end of it is marked.
+  claim every visit in result { forecast.minutes().holds(visit.span()) }
+  claim every visit in result {
+    not visit.clears.is_open or visit.clears.minute == forecast.minutes().last
+  }
+
   // `changes` relies on this.
   claim every visit in result {
     not visit.arrives.is_open or visit.arrives.minute == forecast.minutes().first
@@ -111,8 +131,11 @@ pub fn visits(forecast: Forecast, place: Place) -> List<Visit> {
   first_offset = forecast.leg(0).slide.from
   last_offset = forecast.leg(forecast.leg_count() - 1).slide.to
 
+  spans = stormy_spans(forecast, place)
+  proof cover_at_an_end_is_shown(spans, forecast, place)
+
   // Rounding can also put a time on the track's first or last minute, so that alone doesn't tell.
-  stormy_spans(forecast, place).map(span => Visit {
+  spans.map(span => Visit {
     arrives: Time {
       minute: span.first,
       is_open: span.first == whole.first and is_over(forecast.outline, first_offset, place),
@@ -142,6 +165,7 @@ fn stormy_spans(forecast: Forecast, place: Place) -> List<Span> {
   }
 
   claim are_apart(result)
+  claim every span in result { forecast.minutes().holds(span) }
 
   bounds = bounds_around(place.segments)
   var found = List<Span>()
@@ -157,6 +181,8 @@ fn stormy_spans(forecast: Forecast, place: Place) -> List<Span> {
     invariant every span in found {
       any done in 0..at { is_needed(span, forecast.outline, forecast.leg(done), place) }
     }
+
+    invariant every span in found { forecast.minutes().holds(span) }
 
     leg = forecast.leg(at)
     proof far_places_are_never_covered(found, forecast.outline, leg, place, bounds)
@@ -248,6 +274,10 @@ fn half_a_minute_into(gap: Span, leg: Span) -> Fraction {
 
 // Whether the storm covers any of a place when it has moved by `offset`.
 fn is_over(outline: Outline, offset: Offset, place: Place) -> Bool {
+  claim result == is_covered(place, outline, Slide { from: offset, to: offset }, Ratio.zero())
+
   standing = Leg { minutes: Span { first: 0, last: 1 }, slide: Slide { from: offset, to: offset } }
-  not spans_on_leg(outline, standing, place).is_empty()
+  spans = spans_on_leg(outline, standing, place)
+  proof a_standing_storm_is_shown(spans, outline, standing, place)
+  not spans.is_empty()
 }

@@ -5,6 +5,10 @@ import ./spans { Span }
 // Any fraction at all, for claims about every instant of a leg.
 pub spec data Ratio { numerator: Int, denominator: Int }
 
+pub spec fn Ratio.zero() -> Ratio { Ratio { numerator: 0, denominator: 1 } }
+
+pub spec fn Ratio.one() -> Ratio { Ratio { numerator: 1, denominator: 1 } }
+
 pub spec fn Ratio.is_from_0_to_1(self) -> Bool {
   0 <= @numerator <= @denominator and @denominator > 0
 }

@@ -119,7 +119,7 @@ proof fn corners_are_all_on_one_side(
     == starts_inside(place, outline, slide, instant)
 
   if at > 0 {
-    (before, end) = (place.segments[at - 1], Ratio { numerator: 1, denominator: 1 })
+    (before, end) = (place.segments[at - 1], Ratio.one())
     corners_are_all_on_one_side(place, at - 1, outline, slide, instant)
     segment_is_all_on_one_side(before, end, outline, slide, instant)
     prove Spot.along(before, end, slide, instant) == Spot.under(before.to, slide, instant)
@@ -144,7 +144,7 @@ pub proof fn one_point_tells(place: Place, outline: Outline, slide: Slide, insta
       segment_is_all_on_one_side(place.segments[at], along, outline, slide, instant)
     }
 
-    prove Spot.along(place.segments[0], Ratio { numerator: 0, denominator: 1 }, slide, instant)
+    prove Spot.along(place.segments[0], Ratio.zero(), slide, instant)
       == Spot.under(place.segments[0].from, slide, instant)
   }
 }
@@ -165,7 +165,7 @@ pub proof fn no_way_in_or_out_without_a_touch(
       and is_touched(place, outline, slide, instant)
   }
 
-  (segment, start) = (place.segments[0], Ratio { numerator: 0, denominator: 1 })
+  (segment, start) = (place.segments[0], Ratio.zero())
   walk = Walk {
     start,
     end: start,
