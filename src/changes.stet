@@ -2,8 +2,10 @@
 //
 // Visits can split, join and vanish, so they aren't matched one by one. What's compared is when the
 // storm first arrives, when it last clears, and the breaks in between, all as they're printed.
+import ./forecast { Forecast }
+import ./places { Place }
 import ./spans { Span }
-import ./visits { Time, Visit }
+import ./visits { Time, Visit, are_in_order, is_timetable, visits }
 
 // How a time has moved, in minutes. Later is positive.
 pub type Shift =
@@ -22,16 +24,9 @@ pub type Change =
   | breaks_moved
   | beyond_track(arrived: Int)  // The new track ends too soon to confirm or rule out a visit.
 
-spec fn is_stormy(visits: [Visit], halves: i128) -> Bool {
-  any visit in visits {
+spec fn is_stormy(listed: [Visit], halves: i128) -> Bool {
+  any visit in listed {
     2 * visit.arrives.minute <= halves <= 2 * visit.clears.minute
-  }
-}
-
-// Whether each visit is known to have cleared before the next arrives.
-spec fn are_in_order(visits: [Visit]) -> Bool {
-  every at in 1..visits.size {
-    not visits[at - 1].clears.is_open and visits[at - 1].clears.minute < visits[at].arrives.minute
   }
 }
 
@@ -48,30 +43,23 @@ spec fn Shift.is_from(self, was: Time, now: Time) -> Bool {
 
 // Returns what has changed, or nothing if the timetables agree. `minutes` is the new track's.
 pub fn changes(previous: [Visit], current: [Visit], minutes: Span) -> List<Change> {
-  // If nothing is reported, the two timetables agree at every time after the new track starts. Only
-  // an arrival at that start can be open.
-  claim if result.is_empty() and every visit in current {
-    not visit.arrives.is_open or visit.arrives.minute == minutes.first
-  } {
+  proved require are_in_order(previous) and is_timetable(current, minutes)
+
+  // If nothing is reported, the two timetables agree at every time after the new track starts.
+  claim if result.is_empty() {
     every halves: i128 {
       if halves > 2 * minutes.first { is_stormy(previous, halves) == is_stormy(current, halves) }
     }
   }
 
-  // A timetable has no changes from itself. Any of its visits that ends by the track's start is the
-  // storm being there at that instant.
-  claim if previous == current and every visit in current {
-    visit.clears.minute > minutes.first
-      or visit.arrives == Time { minute: minutes.first, is_open: true }
-  } {
-    result.is_empty()
-  }
+  // A timetable has no changes from itself.
+  claim if previous == current { result.is_empty() }
 
   // A place is newly in the path just when it has a visit now, and had none at all.
   claim result.has(:added) == (previous.is_empty() and not current.is_empty())
 
   // A warning is only called off for a visit that was still to come, within the new track.
-  claim if result.has(:dropped) and are_in_order(previous) {
+  claim if result.has(:dropped) {
     current.is_empty() and any visit in previous {
       minutes.first <= visit.arrives.minute < minutes.last
         and visit.arrives != Time { minute: minutes.first, is_open: true }
@@ -92,6 +80,11 @@ pub fn changes(previous: [Visit], current: [Visit], minutes: Span) -> List<Chang
   if past > over_count(previous, current, minutes) { found.insert(0, :now_clear) }
   if ahead.get(compared) is some(visit) { found.push(:beyond_track(visit.arrives.minute)) }
   found
+}
+
+// A forecast compared with itself has no changes.
+pub proof fn same_forecast_has_no_changes(forecast: Forecast, place: Place) {
+  claim changes(visits(forecast, place), visits(forecast, place), forecast.minutes()).is_empty()
 }
 
 // Returns how many of the previous visits are past, and so aren't compared with the new ones.
@@ -126,8 +119,8 @@ fn has_ended_early(remaining: [Visit], current: [Visit], minutes: Span) -> Bool 
     and remaining.count(visit => visit.arrives.minute < minutes.last) > current.size
 }
 
-fn is_there_at_start(visits: [Visit]) -> Bool {
-  visits.first() is some(visit) and visit.arrives.is_open
+fn is_there_at_start(listed: [Visit]) -> Bool {
+  listed.first() is some(visit) and visit.arrives.is_open
 }
 
 fn differences(was: [Visit], now: [Visit]) -> List<Change> {

@@ -4,7 +4,7 @@ import ./changes { Change, Shift, changes, past_count }
 import ./forecast { Forecast }
 import ./places { Place }
 import ./spans { Span }
-import ./visits { Visit, visits }
+import ./visits { Visit, are_in_order, is_timetable, visits }
 
 // A line of the timetable: the `number`th of a place's `count` visits.
 data Row { place: read Place, visit: Visit, number: Int, count: Int }
@@ -59,6 +59,8 @@ fn not_reached(places: [Place], found: [List<Visit>], last_minute: Int) -> Text 
 }
 
 fn comparison(places: [Place], found: [List<Visit>], minutes: Span, previous: Forecast) -> Text {
+  proved require every now in found { is_timetable(now, minutes) }
+
   var cells = List<List<Text>>()
   for at, place in places {
     cells.append(change_rows(place, visits(previous, place), found[at], minutes))
@@ -73,6 +75,8 @@ fn comparison(places: [Place], found: [List<Visit>], minutes: Span, previous: Fo
 
 // Lists a place's old visits, new visits and changes side by side, if it has any changes.
 fn change_rows(place: Place, was: [Visit], now: [Visit], minutes: Span) -> List<List<Text>> {
+  proved require are_in_order(was) and is_timetable(now, minutes)
+
   notes = changes(was, now, minutes).map(change => change_text(change, minutes))
   if notes.is_empty() { return [] }
 

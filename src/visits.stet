@@ -82,6 +82,26 @@ spec fn is_covered_at_end(forecast: Forecast, place: Place) -> Bool {
   is_covered(place, forecast.outline, forecast.leg(forecast.leg_count() - 1).slide, Ratio.one())
 }
 
+// What `changes` relies on, of the visits from a track that lasts for `minutes`.
+pub spec fn is_timetable(listed: [Visit], minutes: Span) -> Bool {
+  every visit in listed {
+    // Only an arrival at the track's start is open. A visit that ends by then is the storm being
+    // there at that instant.
+    if visit.arrives.is_open {
+      visit.arrives.minute == minutes.first
+    } else {
+      visit.clears.minute > minutes.first
+    }
+  }
+}
+
+// Whether each visit is known to have cleared before the next arrives.
+pub spec fn are_in_order(listed: [Visit]) -> Bool {
+  every at in 1..listed.size {
+    not listed[at - 1].clears.is_open and listed[at - 1].clears.minute < listed[at].arrives.minute
+  }
+}
+
 // Returns the storm's visits to a place, in order.
 pub fn visits(forecast: Forecast, place: Place) -> List<Visit> {
   // Whenever the storm's edge touches the place, that instant is within a visit.
@@ -122,10 +142,12 @@ pub fn visits(forecast: Forecast, place: Place) -> List<Visit> {
     not visit.clears.is_open or visit.clears.minute == forecast.minutes().last
   }
 
-  // `changes` relies on this.
   claim every visit in result {
     not visit.arrives.is_open or visit.arrives.minute == forecast.minutes().first
   }
+
+  claim is_timetable(result, forecast.minutes())
+  claim are_in_order(result)
 
   whole = forecast.minutes()
   first_offset = forecast.leg(0).slide.from
@@ -133,6 +155,7 @@ pub fn visits(forecast: Forecast, place: Place) -> List<Visit> {
 
   spans = stormy_spans(forecast, place)
   proof cover_at_an_end_is_shown(spans, forecast, place)
+  proof an_instant_at_the_start_is_cover(spans, forecast, place)
 
   // Rounding can also put a time on the track's first or last minute, so that alone doesn't tell.
   spans.map(span => Visit {

@@ -66,3 +66,77 @@ proof fn cover_at_an_end_is_shown(spans: [Span], forecast: Forecast, place: Plac
   prove if is_covered_at_start(forecast, place) { shows(spans, first, Ratio.zero()) }
   prove if is_covered_at_end(forecast, place) { shows(spans, last, Ratio.one()) }
 }
+
+// A contact just after the start would have rounded the clearing up, so it's at the start itself.
+proof fn an_instant_at_the_start_is_cover(spans: [Span], forecast: Forecast, place: Place) {
+  spec start = forecast.minutes().first
+
+  require every at in 0..forecast.leg_count() {
+    shows_all_cover(spans, forecast.outline, forecast.leg(at), place)
+  }
+
+  require are_apart(spans), every span in spans { forecast.minutes().holds(span) }
+  require every span in spans { has_contact(forecast, place, span.last - 1, span.last + 1) }
+
+  claim every span in spans { span.last > start or is_covered_at_start(forecast, place) }
+
+  if any span in spans { span.last == start } {
+    (outline, leg) = (forecast.outline, forecast.leg(0))
+    prove every span in spans { span.last == start or span.first > start }
+    prove every at in 1..forecast.leg_count() {
+      not has_contact_on_leg(outline, forecast.leg(at), place, start - 1, start + 1)
+    } by {
+      prove forecast.leg(at).minutes.first > forecast.leg(at - 1).minutes.first
+      no_contact_before_a_leg(outline, forecast.leg(at), place, start - 1, start + 1)
+    }
+
+    prove has_contact_on_leg(outline, leg, place, start - 1, start + 1)
+    an_instant_at_a_leg_start_is_cover(spans, outline, leg, place)
+  }
+}
+
+proof fn no_contact_before_a_leg(
+  outline: Outline,
+  leg: Leg,
+  place: Place,
+  after: Int,
+  before: Int,
+) {
+  require before <= leg.minutes.first
+  claim not has_contact_on_leg(outline, leg, place, after, before)
+}
+
+proof fn an_instant_at_a_leg_start_is_cover(
+  spans: [Span],
+  outline: Outline,
+  leg: Leg,
+  place: Place,
+) {
+  spec start = leg.minutes.first
+
+  require shows_all_cover(spans, outline, leg, place)
+  require every span in spans { span.last == start or span.first > start }
+  require has_contact_on_leg(outline, leg, place, start - 1, start + 1)
+
+  claim is_covered(place, outline, leg.slide, Ratio.zero())
+
+  prove every instant: Ratio {
+    if instant.is_from_0_to_1()
+        and instant.falls_between(leg.minutes, start - 1, start + 1)
+        and shows(spans, leg, instant) {
+      is_covered(place, outline, leg.slide, instant)
+        == is_covered(place, outline, leg.slide, Ratio.zero())
+    }
+  } by {
+    prove instant.numerator == 0
+    only_position_matters(
+      place,
+      outline,
+      leg.slide.from,
+      leg.slide,
+      instant,
+      leg.slide,
+      Ratio.zero(),
+    )
+  }
+}
