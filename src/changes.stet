@@ -41,6 +41,50 @@ spec fn Shift.is_from(self, was: Time, now: Time) -> Bool {
   }
 }
 
+spec fn Shift.gives_minutes(self) -> Bool { self is :by(_) | :at_least(_) }
+
+// An open arrival may really be earlier, so an arrival has surely moved if the later time is exact.
+spec fn arrival_has_moved(was: Time, now: Time) -> Bool {
+  (now.minute > was.minute and not now.is_open) or (was.minute > now.minute and not was.is_open)
+}
+
+// An open clearing may really be later, so a clearing has surely moved if the earlier time is
+// exact.
+spec fn clearing_has_moved(was: Time, now: Time) -> Bool {
+  (now.minute < was.minute and not now.is_open) or (was.minute < now.minute and not was.is_open)
+}
+
+// Whether a change is true of the old and new visits that were compared.
+spec fn Change.is_true_of(self, was: [Visit], now: [Visit]) -> Bool {
+  match self {
+    :added => was.size == 0 and now.size > 0
+    :dropped => was.size > 0 and now.size == 0
+    :arrival(shift) => was.first() is some(before)
+      and now.first() is some(after)
+      and shift.is_from(before.arrives, after.arrives)
+      and shift.gives_minutes() == arrival_has_moved(before.arrives, after.arrives)
+    :clearing(shift) => was.last() is some(before)
+      and now.last() is some(after)
+      and shift.is_from(before.clears, after.clears)
+      and shift.gives_minutes() == clearing_has_moved(before.clears, after.clears)
+    :visit_count(before, after) => before == was.size and after == now.size and before != after
+    :breaks_moved => was.size == now.size and any at in 1..was.size {
+      was[at - 1].clears != now[at - 1].clears or was[at].arrives != now[at].arrives
+    }
+    :now_clear | :beyond_track(_) => false  // These are about visits that weren't compared.
+  }
+}
+
+// Whether the changes tell of a first arrival, a last clearing or a number of visits that differs.
+spec fn tells_of_shifts(found: [Change], was: [Visit], now: [Visit]) -> Bool {
+  if was.size == 0 or now.size == 0 { return true }
+  (not arrival_has_moved(was[0].arrives, now[0].arrives)
+      or any change in found { change is :arrival(_) })
+    and (not clearing_has_moved(was[was.size - 1].clears, now[now.size - 1].clears)
+      or any change in found { change is :clearing(_) })
+    and (was.size == now.size or any change in found { change is :visit_count(_, _) })
+}
+
 // Returns what has changed, or nothing if the timetables agree. `minutes` is the new track's.
 pub fn changes(previous: [Visit], current: [Visit], minutes: Span) -> List<Change> {
   proved require are_in_order(previous) and is_timetable(current, minutes)
@@ -69,13 +113,28 @@ pub fn changes(previous: [Visit], current: [Visit], minutes: Span) -> List<Chang
   // Nobody is told that they're clear while the storm is over them.
   claim if result.has(:now_clear) { current.is_empty() or not current[0].arrives.is_open }
 
-  past = past_count(previous, current, minutes)
-  ahead = previous[past..]
-  var compared = ahead.size
-  while compared > current.size and ahead[compared - 1].arrives.minute >= minutes.last {
-    compared -= 1
+  // The visits that are compared are all those after the past ones, up to any beyond the track.
+  spec gone = past_count(previous, current, minutes)
+  spec end = gone + compared_count(previous[gone..], current, minutes)
+  claim every change in result {
+    change is :now_clear | :beyond_track(_) or change.is_true_of(previous[gone..end], current)
   }
 
+  claim tells_of_shifts(result, previous[gone..end], current)
+
+  // A visit that wasn't yet due to clear is never left out without a word.
+  claim every visit in previous[..gone] {
+    (visit.clears.minute <= minutes.first and not visit.clears.is_open) or result.has(:now_clear)
+  }
+
+  claim every minute: Int {
+    result.has(:beyond_track(minute))
+      == (end < previous.size and previous[end].arrives.minute == minute)
+  }
+
+  past = past_count(previous, current, minutes)
+  ahead = previous[past..]
+  compared = compared_count(ahead, current, minutes)
   var found = differences(ahead[..compared], current)
   if past > over_count(previous, current, minutes) { found.insert(0, :now_clear) }
   if ahead.get(compared) is some(visit) { found.push(:beyond_track(visit.arrives.minute)) }
@@ -92,12 +151,37 @@ pub fn past_count(previous: [Visit], current: [Visit], minutes: Span) -> Int {
   // A visit that was due after the new track starts is never written off as past.
   claim every visit in previous[..result] { visit.arrives.minute <= minutes.first }
 
+  // One that cleared before then is past, unless all were due to be over and the storm is late.
+  claim if are_in_order(previous) {
+    every at in result..previous.size {
+      previous[at].clears.is_open
+        or previous[at].clears.minute >= minutes.first
+        or (previous[previous.size - 1].clears.minute <= minutes.first
+          and previous.size - at <= current.size)
+    }
+  }
+
   over = over_count(previous, current, minutes)
 
   // If they were all due to be over, any new visits are the last of them, running late.
   if over == previous.size { return over - min(current.size, over) }
 
   if has_ended_early(previous[over..], current, minutes) { over + 1 } else { over }
+}
+
+// Returns how many of the old visits that aren't past are compared with the new ones.
+fn compared_count(ahead: [Visit], current: [Visit], minutes: Span) -> Int {
+  // A visit is only left out if it's beyond the track, and no new visit is left to stand for it.
+  claim min(ahead.size, current.size) <= result <= ahead.size
+  claim every visit in ahead[result..] { visit.arrives.minute >= minutes.last }
+  claim result <= current.size or ahead[result - 1].arrives.minute < minutes.last
+
+  var compared = ahead.size
+  while compared > current.size and ahead[compared - 1].arrives.minute >= minutes.last {
+    compared -= 1
+  }
+
+  compared
 }
 
 // Returns how many of the previous visits were due to be over when the new track starts.
@@ -124,6 +208,9 @@ fn is_there_at_start(listed: [Visit]) -> Bool {
 }
 
 fn differences(was: [Visit], now: [Visit]) -> List<Change> {
+  claim every change in result { change.is_true_of(was, now) }
+  claim tells_of_shifts(result, was, now)
+
   if was.is_empty() {
     return if now.is_empty() { [] } else { [:added] }
   }
