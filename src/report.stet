@@ -22,17 +22,51 @@ pub fn report(places: [Place], forecast: Forecast, previous: Forecast?) -> Text 
   sections.filter(section => not section.is_empty()).join("\n")
 }
 
+spec fn Row.is_for(self, place: Place, listed: [Visit], index: Int) -> Bool {
+  @place == place and listed.get(index) == @visit and @number == index + 1 and @count == listed.size
+}
+
 // `found` has the visits to each of `places`.
-fn timetable(places: [Place], found: [List<Visit>]) -> Text {
-  var rows = List<Row>()
-  for at, place in places {
-    for index, visit in found[at] {
-      rows.push(Row { place, visit, number: index + 1, count: found[at].size })
+fn rows_by_arrival(places: [Place], found: [List<Visit>]) -> List<Row> {
+  require found.size == places.size
+
+  // Each visit has its own row, and there are no others.
+  claim every at, place in places {
+    every index in 0..found[at].size {
+      any row in result { row.is_for(place, found[at], index) }
     }
   }
 
-  if rows.is_empty() { return "" }
+  claim result.size == found.sum(listed => listed.size)
+  claim every at in 1..result.size {
+    result[at - 1].visit.arrives.minute <= result[at].visit.arrives.minute
+  }
+
+  var rows = List<Row>()
+  for at, place in places {
+    invariant rows.size == found[..at].sum(listed => listed.size)
+    invariant every done in 0..at {
+      every index in 0..found[done].size {
+        any row in rows { row.is_for(places[done], found[done], index) }
+      }
+    }
+
+    listed = found[at]
+    rows.append(List.filled_by(listed.size, index => Row {
+      place,
+      visit: listed[index],
+      number: index + 1,
+      count: listed.size,
+    }))
+  }
+
   rows.sort_by(row => (row.visit.arrives.minute, not row.visit.arrives.is_open))
+  rows
+}
+
+fn timetable(places: [Place], found: [List<Visit>]) -> Text {
+  rows = rows_by_arrival(places, found)
+  if rows.is_empty() { return "" }
 
   var cells: List<List<Text>> = [["Arrives", "Clears", "Kind", "Place", "Visit"]]
   for row in rows {
@@ -77,6 +111,16 @@ fn comparison(places: [Place], found: [List<Visit>], minutes: Span, previous: Fo
 fn change_rows(place: Place, was: [Visit], now: [Visit], minutes: Span) -> List<List<Text>> {
   proved require are_in_order(was) and is_timetable(now, minutes)
 
+  // A place is listed just when it has a change.
+  claim result.is_empty() == changes(was, now, minutes).is_empty()
+
+  // Each old visit is shown under Was, and marked just when `changes` left it out as past.
+  claim result.is_empty() or every at, visit in was {
+    at < result.size
+      and result[at].size == 5
+      and result[at][2] == visit_text(visit, at < past_count(was, now, minutes))
+  }
+
   notes = changes(was, now, minutes).map(change => change_text(change, minutes))
   if notes.is_empty() { return [] }
 
@@ -97,10 +141,14 @@ fn change_rows(place: Place, was: [Visit], now: [Visit], minutes: Span) -> List<
 
 fn visit_texts(shown: [Visit], past: Int) -> List<Text> {
   if shown.is_empty() { return ["none"] }
-  List.filled_by(shown.size, at => {
-    times = "{arrival_text(shown[at])} to {clearing_text(shown[at])}"
-    if at < past { "{times} (past)" } else { times }
-  })
+  List.filled_by(shown.size, at => visit_text(shown[at], at < past))
+}
+
+fn visit_text(visit: Visit, is_past: Bool) -> Text {
+  claim result.ends_with(" (past)") == is_past
+
+  times = "{arrival_text(visit)} to {clearing_text(visit)}"
+  if is_past { "{times} (past)" } else { times }
 }
 
 fn change_text(change: Change, minutes: Span) -> Text {
