@@ -1,6 +1,7 @@
 // Random small scenes. The grid is tight, so grazes, parallel edges and stalls are common.
 import random
 import ./model { Scene, is_simple }
+import ./model_report { Site }
 
 pub fn random_point(edit rng: random.Rng, size: Int) -> (Int, Int) {
   (rng.below(2 * size + 1) - size, rng.below(2 * size + 1) - size)
@@ -53,4 +54,27 @@ pub fn random_scene(edit rng: random.Rng) -> Scene {
     track,
     place: List.filled_by(place_size, _ => random_point(edit rng, size)),
   }
+}
+
+// Up to six places, whose names aren't in order.
+pub fn random_sites(edit rng: random.Rng) -> List<Site> {
+  var names: List<Text> = ["A", "Brook End", "Route #9", "town", "at 5", "1,2"]
+  rng.shuffle(edit names)
+  List.filled_by(1 + rng.below(names.size), at => {
+    points = List.filled_by([1, 1, 2, 4][rng.below(4)], _ => random_point(edit rng, 5))
+    Site { kind: if points.size == 1 { "town" } else { "road" }, name: names[at], points }
+  })
+}
+
+fn points_text(points: [(Int, Int)]) -> Text { points.map(((x, y)) => "{x},{y}").join(" ") }
+
+pub fn place_lines(sites: [Site]) -> List<Text> {
+  sites.map(site => "{site.kind} {site.name}: {points_text(site.points)}")
+}
+
+// The outline comes first.
+pub fn forecast_lines(storm: Scene) -> List<Text> {
+  var lines = storm.track.map(((minute, x, y)) => "at {minute}: {x},{y}")
+  lines.insert(0, "outline: {points_text(storm.corners)}")
+  lines
 }
