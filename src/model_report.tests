@@ -73,3 +73,108 @@ pub fn expected_timetable(sites: [Site], storm: Scene) -> Text {
 
   text
 }
+
+// How many of the old visits are past, and whether the last of those has ended early.
+fn past_of(was: [Printed], now: [Printed], first: Int, last: Int) -> (Int, Bool) {
+  is_there = now.any(visit => visit.is_there_at_start)
+  over = was.count(visit => {
+    not visit.is_there_at_end and (visit.clears < first or (visit.clears == first and not is_there))
+  })
+
+  next = was.get(over) else return (max(0, over - now.size), false)
+  has_ended_early = (next.arrives < first or (next.arrives == first and next.is_there_at_start))
+    and not is_there
+    and was[over..].count(visit => visit.arrives < last) > now.size
+  if has_ended_early { (over + 1, true) } else { (over, false) }
+}
+
+const far = 1_000_000  // This is longer than any random track.
+
+// The earliest and the latest that a printed time could really be.
+fn arrival_range(visit: Printed) -> (Int, Int) {
+  (if visit.is_there_at_start { -far } else { visit.arrives }, visit.arrives)
+}
+
+fn clearing_range(visit: Printed) -> (Int, Int) {
+  (visit.clears, if visit.is_there_at_end { far } else { visit.clears })
+}
+
+fn shift_notes(was: (Int, Int), now: (Int, Int), verb: Str, noun: Str) -> List<Text> {
+  if was == now { return [] }
+  bound = if was.0 == was.1 and now.0 == now.1 { "" } else { "at least " }
+  if now.0 > was.1 { return ["{verb} {bound}{now.0 - was.1} min later"] }
+  if now.1 < was.0 { return ["{verb} {bound}{was.0 - now.1} min earlier"] }
+  if now.0 == now.1 { ["{noun} time is now known"] } else { ["{noun} time isn't known"] }
+}
+
+fn breaks(listed: [Printed]) -> List<(Int, Int)> {
+  List.filled_by(listed.size - 1, at => (listed[at].clears, listed[at + 1].arrives))
+}
+
+fn compared_notes(was: [Printed], now: [Printed], last: Int) -> List<Text> {
+  if was == now { return [] }
+  if was.is_empty() { return ["newly in the path"] }
+  if now.is_empty() { return ["now not reached by minute {last}"] }
+
+  var notes = List<Text>()
+  was_due_and_is_here = now[0].is_there_at_start and was[0].arrives <= now[0].arrives
+  if not was_due_and_is_here {
+    notes += shift_notes(arrival_range(was[0]), arrival_range(now[0]), "arrives", "arrival")
+  }
+
+  (was_clear, now_clear) = (clearing_range(was[was.size - 1]), clearing_range(now[now.size - 1]))
+  notes += shift_notes(was_clear, now_clear, "clears", "clearing")
+  if was.size != now.size {
+    noun = if now.size == 1 { "visit" } else { "visits" }
+    notes.push("{now.size} {noun} instead of {was.size}")
+  } else if breaks(was) != breaks(now) {
+    notes.push("the breaks between visits have moved")
+  }
+
+  notes
+}
+
+fn listing(listed: [Printed]) -> List<Text> {
+  if listed.is_empty() {
+    ["none"]
+  } else {
+    listed.map(visit => "{arrives(visit)} to {clears(visit)}")
+  }
+}
+
+fn change_rows(site: Site, earlier: Scene, storm: Scene) -> List<List<Text>> {
+  (first, last) = minutes_of(storm)
+  (was, now) = (visits_to(site, earlier), visits_to(site, storm))
+  (past, has_ended_early) = past_of(was, now, first, last)
+  end = min(was.size, max(past + now.size, was.count(visit => visit.arrives < last)))
+
+  var notes = List<Text>()
+  if has_ended_early { notes.push("now clear at minute {first}") }
+  notes += compared_notes(was[past..end], now, last)
+  if end < was.size {
+    notes.push("the track ends too soon to show the visit at {was[end].arrives}")
+  }
+
+  if notes.is_empty() { return [] }
+
+  blank: List<Text> = ["", "", "", "", ""]
+  var rows = List.filled(max(notes.size, max(was.size, now.size)), blank)
+  rows[0][0] = site.kind
+  rows[0][1] = site.name
+  for at, times in listing(was) {
+    rows[at][2] = if at < past { "{times} (past)" } else { times }
+  }
+
+  for at, times in listing(now) { rows[at][3] = times }
+  for at, note in notes { rows[at][4] = note }
+  rows
+}
+
+pub fn expected_changes(sites: [Site], earlier: Scene, storm: Scene) -> Text {
+  (first, last) = minutes_of(earlier)
+  since = "from the previous forecast (minutes {first} to {last})\n"
+  var rows = sites.flat_map(site => change_rows(site, earlier, storm))
+  if rows.is_empty() { return "No changes {since}" }
+  rows.insert(0, ["Kind", "Place", "Was", "Now", "Change"])
+  "Changes {since}{lined_up(rows, 0)}"
+}

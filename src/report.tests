@@ -1,7 +1,7 @@
 import random
 import ./input { read_forecast, read_places }
 import ./model { Scene }
-import ./model_report { Site, expected_timetable }
+import ./model_report { Site, expected_changes, expected_timetable }
 import ./scenes { forecast_lines, place_lines, random_scene, random_sites }
 
 fn places_of(sites: [Site]) -> List<Place> { read_places(place_lines(sites).join("\n")) }
@@ -14,4 +14,51 @@ test "the printed timetable is the model's, to the letter" (seed: u64) {
     (sites, storm) = (random_sites(edit rng), random_scene(edit rng))
     expect report(places_of(sites), forecast_of(storm), none) == expected_timetable(sites, storm)
   }
+}
+
+// Another storm altogether, or the same one a little early or late.
+fn random_earlier(edit rng: random.Rng, storm: Scene) -> Scene {
+  if rng.below(2) == 0 { return random_scene(edit rng) }
+  shift = rng.below(13) - 8
+  Scene { ..storm, track: storm.track.map(((minute, x, y)) => (minute + shift, x, y)) }
+}
+
+test "the printed changes are the model's, to the letter" (seed: u64) {
+  var rng = random.new(seed)
+  for _ in 0..4 {
+    (sites, storm) = (random_sites(edit rng), random_scene(edit rng))
+    earlier = random_earlier(edit rng, storm)
+    expect report(places_of(sites), forecast_of(storm), forecast_of(earlier))
+      == "{expected_timetable(sites, storm)}\n{expected_changes(sites, earlier, storm)}"
+  }
+}
+
+test "the random comparisons include every kind of change" {
+  var rng = random.new(1), printed = ""
+  for _ in 0..100 {
+    storm = random_scene(edit rng)
+    earlier = random_earlier(edit rng, storm)
+    printed.add(expected_changes(random_sites(edit rng), earlier, storm))
+  }
+
+  phrases = [
+    "No changes",
+    "(past)",
+    "newly in",
+    "now not reached",
+    "now clear",
+    "min earlier",
+    "min later",
+    "arrives at least",
+    "clears at least",
+    "arrival time is now",
+    "arrival time isn't",
+    "clearing time is now",
+    "clearing time isn't",
+    "1 visit instead",
+    "visits instead",
+    "the breaks",
+    "too soon",
+  ]
+  expect phrases.filter(phrase => not printed.contains(phrase)) == []
 }
