@@ -1,3 +1,7 @@
+import random
+import ./model_files { Reading }
+import ./model_report { Site }
+import ./scenes { forecast_lines, place_lines, random_scene, random_sites }
 import ./visits { visits }
 
 fn report(mistake: Mistake) -> Text {
@@ -77,4 +81,123 @@ test "a damaged file is refused or solved, and never panics" (position: u8, new_
   forecast = read_forecast(forecast_text) catch _ { return }
   places = read_places(places_text else "") catch _ { return }
   for place in places { _ = visits(forecast, place) }
+}
+
+fn pick(edit rng: random.Rng, choices: [Str]) -> Text { choices[rng.below(choices.size)] }
+
+// Writes lines as a person might, with comments, blank lines, odd spacing and either line ending.
+fn untidy(edit rng: random.Rng, lines: [Text]) -> Text {
+  var text = ""
+  for line in lines {
+    text.add(pick(edit rng, ["", "", "\n", " \t", "# town X: 1,1\n", " #at 0: 0,0\r\n\r\n"]))
+    text.add(line.replace(": ", pick(edit rng, [": ", ":", " :\t "])))
+    text.add(pick(edit rng, ["\n", "\r\n", " \n"]))
+  }
+
+  if rng.below(2) == 0 { text } else { text.trim_end() }
+}
+
+// May repeat a line or lose one, and then makes up to two slips of the keys.
+fn mistyped(edit rng: random.Rng, take lines: List<Text>) -> Text {
+  if rng.below(5) == 0 {
+    lines.insert(rng.below(lines.size), lines[rng.below(lines.size)])
+  }
+
+  if rng.below(5) == 0 { _ = lines.remove(rng.below(lines.size)) }
+
+  var text = untidy(edit rng, lines)
+  for _ in 0..rng.below(3) {
+    from = rng.below(text.size + 1)
+    to = min(text.size, from + [0, 1, 1, 4][rng.below(4)])
+    slip = pick(edit rng, ["", "", " ", "\n", ":", ",", "#", "-", "+", ".", "0", "7", "x", " 1,1 "])
+    text = "{text[..from]}{slip}{text[to..]}"
+  }
+
+  text
+}
+
+fn starts(segments: [Segment]) -> List<(Int, Int)> {
+  segments.map(segment => (segment.from.x, segment.from.y))
+}
+
+// These two give what the program read, in the model's terms.
+fn places_read(text: Str) -> Reading {
+  sites = read_places(text).map(place => {
+    var points = starts(place.segments)
+    end = place.segments[place.segments.size - 1].to
+    if place.kind == :road { points.push((end.x, end.y)) }
+    Site { kind: place.kind.name, name: place.name, points }
+  })
+
+  Reading { sites }
+}
+
+fn forecast_read(text: Str) -> Reading {
+  forecast = read_forecast(text)
+  Reading {
+    corners: starts(forecast.outline.edges),
+    track: forecast.track.map(at => (at.minute, at.position.x, at.position.y)),
+  }
+}
+
+test "every place, corner and track point that's written is read" (seed: u64) {
+  var rng = random.new(seed)
+  (sites, storm) = (random_sites(edit rng), random_scene(edit rng))
+  expect places_read(untidy(edit rng, place_lines(sites))) == Reading { sites }
+
+  var lines = forecast_lines(storm)
+  outline = lines.remove(0)
+  lines.insert(rng.below(lines.size + 1), outline)
+  expect forecast_read(untidy(edit rng, lines))
+    == Reading { corners: storm.corners, track: storm.track }
+}
+
+// A refusal names a line that's wrong. If none is, something has to be missing from the file.
+fn is_fair(mistake: Mistake, model: Reading, is_whole: Bool) -> Bool {
+  if mistake.line is some(line) { return model.wrong_lines.has(line) }
+  model.wrong_lines.is_empty() and not is_whole
+}
+
+test "mistyped places are read as written, or refused at a line that's wrong" (seed: u64) {
+  var rng = random.new(seed)
+  for _ in 0..30 {
+    text = mistyped(edit rng, place_lines(random_sites(edit rng)))
+    model = Reading.of_places(text)
+    is_whole = not model.sites.is_empty()
+    agrees = (places_read(text) == model and is_whole) catch mistake {
+      is_fair(mistake, model, is_whole)
+    }
+
+    expect (text, agrees) == (text, true)
+  }
+}
+
+test "a mistyped forecast is read as written, or refused at a line that's wrong" (seed: u64) {
+  var rng = random.new(seed)
+  for _ in 0..30 {
+    text = mistyped(edit rng, forecast_lines(random_scene(edit rng)))
+    model = Reading.of_forecast(text)
+    is_whole = not model.corners.is_empty() and model.track.size >= 2
+    agrees = (forecast_read(text) == model and is_whole) catch mistake {
+      is_fair(mistake, model, is_whole)
+    }
+
+    expect (text, agrees) == (text, true)
+  }
+}
+
+test "the mistyped files include some with no wrong line, one and several" {
+  var rng = random.new(1)
+  places = List.filled_by(
+    300,
+    _ => Reading.of_places(mistyped(edit rng, place_lines(random_sites(edit rng)))),
+  )
+  forecasts = List.filled_by(
+    300,
+    _ => Reading.of_forecast(mistyped(edit rng, forecast_lines(random_scene(edit rng)))),
+  )
+  for wrong in 0..=2 {
+    expect places.count(model => model.wrong_lines.size == wrong) >= 10
+    expect forecasts.count(model => model.wrong_lines.size == wrong) >= 10
+  }
 }
