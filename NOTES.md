@@ -29,6 +29,8 @@
   first, and the rest keep the order of the places file.
 - A road needs two points or more. Two towns, or two roads, can't have the same name.
 - A places file with no places is refused, since its timetable would look like an all-clear.
+- A line ends with LF or CR LF. A comment with a lone CR in the middle is refused, since an editor
+  may show the rest as a line of its own.
 - An outline's corners may run either way around, and a corner that repeats the next is skipped.
 - Changes compare printed times: the first arrival, the last clearing, the number of visits, and the
   breaks between them. A place with no change isn't listed.

@@ -95,6 +95,12 @@ fn read_entries(text: Str) -> List<Entry> {
   var entries = List<Entry>()
   for index, raw in text.trim_prefix("\u{feff}").lines() {
     (line, content) = (index + 1, raw.trim())
+
+    // An editor may show what follows as a line of its own, which would be skipped without a word.
+    if content.starts_with("#") and content.has('\r') {
+      fail Mistake { line, message: "a comment has a carriage return with no line feed after it" }
+    }
+
     if content.is_empty() or content.starts_with("#") { continue }
 
     (heading, some(body)) = content.cut(':')

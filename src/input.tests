@@ -46,6 +46,13 @@ test "mistakes in places" {
   expect places_error("town A: 1,2\nroad A: 1,2 3,4") == "accepted"
 }
 
+test "a carriage return can't hide a place or a track point in a comment" {
+  refusal = "2: a comment has a carriage return with no line feed after it"
+  expect places_error("town A: 1,2\n# North\rtown B: 3,4\n") == refusal
+  expect forecast_error("at 0: 0,0\n# It veers\rat 5: 9,9\nat 9: 0,1\n{triangle}") == refusal
+  expect places_error("# North\r\r\ntown B: 3,4\n# End\r") == "accepted"
+}
+
 test "mistakes in points" {
   word = each("1", "1,", ",2", "1,2,3")
   expect places_error("town A: {word}") == "1: expected a point such as 12,-5, but found \"{word}\""
@@ -109,7 +116,9 @@ fn mistyped(edit rng: random.Rng, take lines: List<Text>) -> Text {
   for _ in 0..rng.below(3) {
     from = rng.below(text.size + 1)
     to = min(text.size, from + [0, 1, 1, 4][rng.below(4)])
-    slip = pick(edit rng, ["", "", " ", "\n", ":", ",", "#", "-", "+", ".", "0", "7", "x", " 1,1 "])
+    slip = pick(edit rng, [
+      "", "", " ", "\n", "\r", ":", ",", "#", "-", "+", ".", "0", "7", "x", " 1,1 ",
+    ])
     text = "{text[..from]}{slip}{text[to..]}"
   }
 

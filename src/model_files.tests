@@ -29,7 +29,7 @@ fn read_lines(text: Str, add: fn(edit Reading, Line) -> Bool) -> Reading {
   var reading = Reading {}
   for at, raw in text.split('\n').list() {
     content = raw.trim()
-    if content == "" or content[0] == '#' { continue }
+    if content == "" or (content[0] == '#' and not content.has('\r')) { continue }
     is_right = split_line(content) is some(line) and add(edit reading, line)
     if not is_right { reading.wrong_lines.push(at + 1) }
   }
