@@ -12,7 +12,17 @@ data Entry { line: Int, keyword: Text, label: Text, points: List<Point> }
 
 fn Entry.mistake(self, message: Str) -> Mistake { Mistake { line: @line, message } }
 
+// Skips a byte-order mark.
+fn lines_of(text: Str) -> List<Str> { text.trim_prefix("\u{feff}").lines() }
+
+spec fn says_something(line: Str) -> Bool { line.trim().size > 0 and line.trim()[0] != '#' }
+
 pub fn read_places(text: Str) -> List<Place> {
+  // There's a place for each line that isn't blank or a comment.
+  claim if succeeds {
+    result.size == lines_of(text).count(line => says_something(line))
+  }
+
   var places = List<Place>(), first_lines = Map<(Text, Text), Int>()
   for entry in read_entries(text) {
     places.push(read_place(entry))
@@ -48,8 +58,15 @@ fn read_place(entry: Entry) -> Place {
 }
 
 pub fn read_forecast(text: Str) -> Forecast {
+  // Each line that isn't blank or a comment is a track point, apart from one for the outline.
+  claim if succeeds {
+    result.track.size + 1 == lines_of(text).count(line => says_something(line))
+  }
+
   var drawn: Outline? = none, track = List<TrackPoint>()
-  for entry in read_entries(text) {
+  for done, entry in read_entries(text) {
+    invariant track.size == if drawn is none { done } else { done - 1 }
+
     if entry.keyword == "outline" and entry.label.is_empty() {
       if drawn is not none { fail entry.mistake("a forecast has only one outline") }
       drawn = Outline(entry.points) catch flaw { fail entry.mistake(describe_flaw(flaw)) }
@@ -90,10 +107,14 @@ fn describe_edge(edge: Segment) -> Text {
   "the edge from {edge.from.x},{edge.from.y} to {edge.to.x},{edge.to.y}"
 }
 
-// Skips a byte-order mark, blank lines and comments. A # later in a line may be part of a name.
+// Skips blank lines and comments. A # later in a line may be part of a name.
 fn read_entries(text: Str) -> List<Entry> {
+  claim if succeeds {
+    result.size == lines_of(text).count(line => says_something(line))
+  }
+
   var entries = List<Entry>()
-  for index, raw in text.trim_prefix("\u{feff}").lines() {
+  for index, raw in lines_of(text) {
     (line, content) = (index + 1, raw.trim())
 
     // An editor may show what follows as a line of its own, which would be skipped without a word.

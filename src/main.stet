@@ -36,6 +36,10 @@ fn load<T: Owned>(file: cli.File, parse: fn(Str) -> T fails Mistake) -> T {
 }
 
 fn run(options: Options) {
+  // Nothing is printed unless every file has been read without a mistake.
+  claim before io.write_stdout(_) { load never failed }
+  claim before load(_, _) { io.write_stdout never called }
+
   places = load(options.places, read_places)
   forecast = load(options.forecast, read_forecast)
   previous = options.previous.map(file => load(file, read_forecast))
