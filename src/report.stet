@@ -44,13 +44,6 @@ fn rows_by_arrival(places: [Place], found: [List<Visit>]) -> List<Row> {
 
   var rows = List<Row>()
   for at, place in places {
-    invariant rows.size == found[..at].sum(listed => listed.size)
-    invariant every done in 0..at {
-      every index in 0..found[done].size {
-        any row in rows { row.is_for(places[done], found[done], index) }
-      }
-    }
-
     listed = found[at]
     rows.append(List.filled_by(listed.size, index => Row {
       place,

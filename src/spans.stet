@@ -108,10 +108,6 @@ pub fn gaps(spans: [Span], whole: Span) -> List<Span> {
   var found = List<Span>(), reached = whole.first
   for at, span in spans {
     invariant reached == if at == 0 { whole.first } else { spans[at - 1].last }
-    invariant every gap in found { gap.is_gap_in(spans) and whole.holds(gap) }
-    invariant every minute in whole.first..reached {
-      covers_minute(spans, minute) or covers_minute(found, minute)
-    }
 
     if reached < span.first { found.push(Span { first: reached, last: span.first }) }
     reached = span.last

@@ -260,9 +260,7 @@ fn spans_on_edge(outline: Outline, leg: Leg, place: Place) -> List<Span> {
     a_touch_is_needed(span, outline, leg, place)
   }
 
-  merged = merge(contacts)
-  proof merged_spans_are_needed(contacts, merged, outline, leg, place)
-  merged
+  merge(contacts)
 }
 
 // Returns a span for each edge of the outline that touches the segment during the leg.

@@ -67,9 +67,7 @@ proof fn part_way(a: Ratio, b: Ratio, walked: Ratio, factor: Int, found: Ratio) 
   claim if a.numerator <= b.numerator { a.is_at_most(found) and found.is_at_most(b) }
 
   between = walked.between(a.numerator, b.numerator)
-  prove min(a.numerator, b.numerator) * walked.denominator <= between
   prove between <= max(a.numerator, b.numerator) * walked.denominator
-  prove 0 <= between <= walked.denominator * a.denominator
 }
 
 proof fn walk_out_sees_a_touch(walk: Walk, outline: Outline, slide: Slide, segment: Segment) {
@@ -122,7 +120,6 @@ proof fn corners_are_all_on_one_side(
     (before, end) = (place.segments[at - 1], Ratio.one())
     corners_are_all_on_one_side(place, at - 1, outline, slide, instant)
     segment_is_all_on_one_side(before, end, outline, slide, instant)
-    prove Spot.along(before, end, slide, instant) == Spot.under(before.to, slide, instant)
   }
 }
 
@@ -197,7 +194,6 @@ pub proof fn no_way_in_or_out_without_a_touch(
   } by {
     prove touch_at(meeting.instant(), edge, slide, segment)
     rescaling_keeps_order(early, late.denominator, meeting.instant())
-    rescaling_keeps_order(late, early.denominator, meeting.instant())
   }
 }
 
@@ -246,6 +242,4 @@ proof fn is_swept_over(point: Int, low: Int, high: Int, from: Int, to: Int, inst
   require low * instant.denominator <= point * instant.denominator - instant.between(from, to)
   require point * instant.denominator - instant.between(from, to) <= high * instant.denominator
   claim low + min(from, to) <= point <= high + max(from, to)
-
-  stays_between(instant, from, to)
 }

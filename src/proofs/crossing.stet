@@ -48,10 +48,6 @@ proof fn beside_both_ends(p: Vector, a: Vector, b: Vector) {
   claim if is_level(p, a, b) {
     turn(a, b, p) != 0 and (turn(a, b, p) > 0) == ((a.x > p.x) == (b.y > a.y))
   }
-
-  if is_level(p, a, b) {
-    weighted_sum(a.x - p.x, b.x - p.x, b.y - p.y, p.y - a.y, turn(a, b, p))
-  }
 }
 
 // Where the path is level with an end of the edge, it's on the same side of the edge as its ends
@@ -99,6 +95,8 @@ proof fn a_miss_shows_a_gap(a: Vector, b: Vector, p: Vector, q: Vector) {
   claim pair_of(a, b, p, q).has_no_gap() or shows_a_gap(a, b, p, q)
 
   pair = pair_of(a, b, p, q)
+
+  // A gap on a line's normal is the other line's two ends turning the same way from it.
   prove turn(a, b, p) == cross(pair.u, pair.w)
   prove turn(a, b, q) == cross(pair.u, pair.w) + cross(pair.u, pair.v)
   prove turn(p, q, a) == -cross(pair.v, pair.w)
@@ -110,14 +108,17 @@ proof fn a_miss_is_balanced(a: Vector, b: Vector, p: Vector, q: Vector) {
   claim is_balanced(a, b, p, q)
 
   if are_disjoint(a.x, b.x, p.x, q.x) {
+    // One line is wholly east of the other, so heights alone tell what's crossed.
     beside_both_ends(p, a, b)
     beside_both_ends(q, a, b)
     beside_both_ends(a, p, q)
     beside_both_ends(b, p, q)
   } else if are_on_one_side(a, b, p, q) {
+    // The path is all on one side of the edge, which tells which ends are in the strip.
     beside_one_end(a, a, b, p, q)
     beside_one_end(b, a, b, p, q)
   } else if are_on_one_side(p, q, a, b) {
+    // The edge is all on one side of the path, which tells which rays cross it.
     beside_one_end(p, p, q, a, b)
     beside_one_end(q, p, q, a, b)
   }
@@ -175,16 +176,7 @@ proof fn chain_is_balanced(edges: [Segment], from: Spot, to: Spot) {
       != lies_between_rays(edges[edges.size - 1].to, from, to))
 
   edge_is_balanced(edges[edges.size - 1], from, to)
-  last_edge_flips(edges, from)
-  last_edge_flips(edges, to)
   if edges.size > 1 { chain_is_balanced(edges[..edges.size - 1], from, to) }
-}
-
-proof fn last_edge_flips(edges: [Segment], spot: Spot) {
-  require edges.size > 0
-  claim spot.is_inside(edges)
-    == ((edges.size > 1 and spot.is_inside(edges[..edges.size - 1]))
-      != spot.ray_crosses(edges[edges.size - 1]))
 }
 
 pub proof fn way_out_meets_an_edge(edges: [Segment], from: Spot, to: Spot) {

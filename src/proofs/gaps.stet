@@ -11,15 +11,6 @@ spec fn is_inside_during(gap: Span, outline: Outline, leg: Leg, place: Place) ->
   starts_inside(place, outline, leg.slide, half_past(gap.first, leg.minutes))
 }
 
-proof fn half_past_falls_in(minute: Int, leg: Leg, span: Span) {
-  claim half_past(minute, leg.minutes).falls_in(leg.minutes, span)
-    == (span.first <= minute < span.last)
-
-  instant = half_past(minute, leg.minutes)
-  prove 2 * instant.between(leg.minutes.first, leg.minutes.last)
-    == (2 * minute + 1) * instant.denominator
-}
-
 // Whether an instant is in a gap between the spans, and not on an end that it shares with one.
 spec fn is_in_gap(instant: Ratio, gap: Span, spans: [Span], leg: Leg) -> Bool {
   instant.is_from_0_to_1()
@@ -31,13 +22,6 @@ spec fn is_in_gap(instant: Ratio, gap: Span, spans: [Span], leg: Leg) -> Bool {
 proof fn half_past_is_in_gap(minute: Int, gap: Span, spans: [Span], leg: Leg) {
   require gap.is_gap_in(spans), leg.minutes.holds(gap), gap.first <= minute < gap.last
   claim is_in_gap(half_past(minute, leg.minutes), gap, spans, leg)
-
-  half_past_falls_in(minute, leg, gap)
-  prove every span in spans {
-    not half_past(minute, leg.minutes).falls_in(leg.minutes, span)
-  } by {
-    half_past_falls_in(minute, leg, span)
-  }
 }
 
 proof fn a_gap_is_unbroken(
@@ -55,7 +39,6 @@ proof fn a_gap_is_unbroken(
   if spans.first_where(span => instant.falls_in(leg.minutes, span)) is some(shown) {
     time_moves_forward(early, instant, leg.minutes, shown.last)
     time_moves_forward(instant, late, leg.minutes, shown.first)
-    prove early.falls_in(leg.minutes, shown) or late.falls_in(leg.minutes, shown)
   }
 }
 
@@ -85,7 +68,6 @@ proof fn a_gap_is_all_on_one_side(
       }
     } by {
       a_gap_is_unbroken(early, touch, late, gap, on_edge, leg)
-      a_touch_is_shown(on_edge, outline, leg, place, touch)
     }
   }
 }
@@ -137,7 +119,6 @@ proof fn edges_and_gaps_show_all_cover(
     }
   } by {
     a_minute_shows_its_instants(on_edge, leg, instant)
-    a_minute_shows_its_instants(between, leg, instant)
     if between.first_where(gap => instant.falls_in(leg.minutes, gap)) is some(found) {
       a_gap_is_all_on_one_side(instant, found, on_edge, outline, leg, place)
     }

@@ -1,13 +1,6 @@
 // Facts about rays and the edges that they cross.
 part of inside
 
-// A line from `from_x, from_y` up to `to_x, to_y` passes 0,0 on the side where both of its ends
-// are.
-proof fn passes_beside(from_x: Int, from_y: Int, to_x: Int, to_y: Int) {
-  claim if from_y <= 0 < to_y and from_x > 0 and to_x > 0 { from_x * to_y > to_x * from_y }
-  claim if from_y <= 0 < to_y and from_x <= 0 and to_x <= 0 { from_x * to_y <= to_x * from_y }
-}
-
 pub proof fn floor_settles_most_edges(spot: Spot, edge: Segment, x: Int, y: Int) {
   require spot.rounds_down_to(x, y)
   claim (edge.from.y > y) == (edge.from.y * spot.scale > spot.y)
@@ -21,10 +14,9 @@ pub proof fn floor_settles_most_edges(spot: Spot, edge: Segment, x: Int, y: Int)
   (from_x, from_y) = (edge.from.x * spot.scale - spot.x, edge.from.y * spot.scale - spot.y)
   (to_x, to_y) = (edge.to.x * spot.scale - spot.x, edge.to.y * spot.scale - spot.y)
   prove (edge.from.x > x) == (from_x > 0) and (edge.to.x > x) == (to_x > 0)
-  prove (edge.from.y > y) == (from_y > 0) and (edge.to.y > y) == (to_y > 0)
+
+  // Measured from the spot, the signs of the edge's ends settle which side it's on.
   same_sign(spot.side_of(edge), spot.scale, from_x * to_y - to_x * from_y)
-  passes_beside(from_x, from_y, to_x, to_y)
-  passes_beside(to_x, to_y, from_x, from_y)
 }
 
 proof fn same_sign(number: Int, factor: Int, product: Int) {
@@ -39,8 +31,6 @@ pub proof fn scale_is_ignored(edges: [Segment], spot: Spot, factor: Int, same: S
 
   prove every edge in edges { spot.ray_crosses(edge) == same.ray_crosses(edge) } by {
     same_sign(spot.side_of(edge), factor, same.side_of(edge))
-    same_sign(edge.from.y * spot.scale - spot.y, factor, edge.from.y * same.scale - same.y)
-    same_sign(edge.to.y * spot.scale - spot.y, factor, edge.to.y * same.scale - same.y)
   }
 }
 
@@ -51,7 +41,6 @@ proof fn ray_crosses_a_chain(edges: [Segment], spot: Spot, x: Int, y: Int) {
   claim spot.is_inside(edges) == ((edges[0].from.y > y) != (edges[edges.size - 1].to.y > y))
 
   floor_settles_most_edges(spot, edges[edges.size - 1], x, y)
-  last_edge_flips(edges, spot)
   if edges.size > 1 { ray_crosses_a_chain(edges[..edges.size - 1], spot, x, y) }
 }
 

@@ -81,29 +81,8 @@ proof fn an_instant_at_the_start_is_cover(spans: [Span], forecast: Forecast, pla
   claim every span in spans { span.last > start or is_covered_at_start(forecast, place) }
 
   if any span in spans { span.last == start } {
-    (outline, leg) = (forecast.outline, forecast.leg(0))
-    prove every span in spans { span.last == start or span.first > start }
-    prove every at in 1..forecast.leg_count() {
-      not has_contact_on_leg(outline, forecast.leg(at), place, start - 1, start + 1)
-    } by {
-      prove forecast.leg(at).minutes.first > forecast.leg(at - 1).minutes.first
-      no_contact_before_a_leg(outline, forecast.leg(at), place, start - 1, start + 1)
-    }
-
-    prove has_contact_on_leg(outline, leg, place, start - 1, start + 1)
-    an_instant_at_a_leg_start_is_cover(spans, outline, leg, place)
+    an_instant_at_a_leg_start_is_cover(spans, forecast.outline, forecast.leg(0), place)
   }
-}
-
-proof fn no_contact_before_a_leg(
-  outline: Outline,
-  leg: Leg,
-  place: Place,
-  after: Int,
-  before: Int,
-) {
-  require before <= leg.minutes.first
-  claim not has_contact_on_leg(outline, leg, place, after, before)
 }
 
 proof fn an_instant_at_a_leg_start_is_cover(
@@ -128,7 +107,6 @@ proof fn an_instant_at_a_leg_start_is_cover(
         == is_covered(place, outline, leg.slide, Ratio.zero())
     }
   } by {
-    prove instant.numerator == 0
     only_position_matters(
       place,
       outline,

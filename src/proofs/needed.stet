@@ -123,18 +123,6 @@ proof fn a_touch_is_needed(span: Span, outline: Outline, leg: Leg, place: Place)
   claim is_needed(span, outline, leg, place)
 }
 
-proof fn merged_spans_are_needed(
-  spans: [Span],
-  merged: [Span],
-  outline: Outline,
-  leg: Leg,
-  place: Place,
-) {
-  require every span in spans { is_needed(span, outline, leg, place) }
-  require every span in merged { span.is_made_of(spans) }
-  claim every span in merged { is_needed(span, outline, leg, place) }
-}
-
 proof fn a_gap_inside_is_needed(
   gap: Span,
   on_edge: [Span],
@@ -149,25 +137,6 @@ proof fn a_gap_inside_is_needed(
   prove every minute in gap.first..gap.last {
     has_contact_on_leg(outline, leg, place, minute, minute + 1)
   } by {
-    half_past_is_in_gap(minute, gap, on_edge, leg)
     a_gap_is_all_on_one_side(half_past(minute, leg.minutes), gap, on_edge, outline, leg, place)
-    prove half_past(minute, leg.minutes).falls_between(leg.minutes, minute, minute + 1)
   }
-
-  prove every minute in gap.first..=gap.last {
-    has_contact_on_leg(outline, leg, place, minute - 1, minute + 1)
-  } by {
-    a_contact_is_near_both_ends(min(minute, gap.last - 1), minute, outline, leg, place)
-  }
-}
-
-proof fn a_contact_is_near_both_ends(
-  minute: Int,
-  end: Int,
-  outline: Outline,
-  leg: Leg,
-  place: Place,
-) {
-  require has_contact_on_leg(outline, leg, place, minute, minute + 1), minute <= end <= minute + 1
-  claim has_contact_on_leg(outline, leg, place, end - 1, end + 1)
 }

@@ -55,6 +55,7 @@ proof fn a_touch_carries_over(
       touch_at(then, edge, other, segment)
     }
   } by {
+    // The meeting is at the same instant, so the storm has moved just as far east and north.
     equal_ratios_agree(instant, meeting.instant(), slide.from.x, slide.to.x, offset.x)
     equal_ratios_agree(instant, meeting.instant(), slide.from.y, slide.to.y, offset.y)
     a_meeting_carries_over(meeting, edge, segment, offset, slide, other, then)
