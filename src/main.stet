@@ -39,6 +39,7 @@ fn run(options: Options) {
   // Nothing is printed unless every file has been read without a mistake.
   claim before io.write_stdout(_) { load never failed }
   claim before load(_, _) { io.write_stdout never called }
+  claim never uses Stdout except [io.write_stdout]
 
   places = load(options.places, read_places)
   forecast = load(options.forecast, read_forecast)
