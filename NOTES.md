@@ -29,6 +29,7 @@
   first, and the rest keep the order of the places file.
 - A road needs two points or more. Two towns, or two roads, can't have the same name.
 - A places file with no places is refused, since its timetable would look like an all-clear.
+- Of several mistakes in a file, one is reported, and it isn't always the first.
 - A line ends with LF or CR LF. A comment with a lone CR in the middle is refused, since an editor
   may show the rest as a line of its own.
 - An outline's corners may run either way around, and a corner that repeats the next is skipped.

@@ -94,27 +94,56 @@ compared with that other, and the storm is said to arrive earlier.
 
 ## What's proved
 
-- For any edge of the storm and any town or stretch of road, the time in which they touch between
-  two track points is exact. No touch is missed, and none is made up.
-- Rounding cuts no instant off a touch, and moves each of its ends by less than a minute.
-- Every instant at which the storm's edge touches a place is within one of that place's visits.
-- Joining visits loses no time and adds none. A place's visits are in order and don't touch.
-- If no change is found for a place, its old and new visits agree at every time after the new track
-  starts. A shift in minutes is the new time minus the old, and isn't called exact if either is
-  marked `<=` or `>=`.
+A *contact* is an instant of the track at which some point of a place is on the storm's edge or
+inside it. Inside means that a ray from the point crosses the outline an odd number of times.
+Instants and points may be any fractions. src/cover.stet and src/inside.stet have the definitions.
+The proofs are about runs that finish, and rely on Stet's own libraries.
+
+**A place's visits**
+
+- The edges, roads and moves are those that the corners, points and track give.
+- Every contact is within one of the place's visits, however brief it is.
+- Each arrival and each clearing is less than a minute from a contact, and is within the track.
+- Visits are in order and don't touch. None runs from one whole minute to the next with no contact
+  between them, so separate visits stay separate unless their printed intervals touch.
+- The first arrival is marked `<=` just when there's a contact as the track starts, and the last
+  clearing is marked `>=` just when there's one as it ends. No other time is marked.
+
+**A place's changes**
+
+- If no change is found, the old and new visits agree at every time after the new track starts.
+- A forecast has no changes from itself.
+- The old visits that are compared are all those that aren't past, apart from any at the end that
+  are beyond the new track. The first of those is reported as such.
+- A shift in minutes is the new time minus the old, for the first arrival or the last clearing of
+  the visits that are compared. It's given just when that time has surely moved, allowing for the
+  marks, and isn't called exact if either time has one.
 - A place is "newly in the path" just when it has a visit now, and had none before.
-- A place is never "now clear" if its new timetable starts with `<=`. A visit that was due after the
-  new track starts is never counted as past.
 - "Now not reached" needs an old visit that was still to come within the new track, and no new ones.
-  That only a place's last visit can be marked `>=`, which this relies on, is only tested.
-- A timetable has no changes from itself. That a visit which clears by the track's first minute is
-  marked `<=` there, which this relies on, is only tested.
+- A place is never "now clear" if its new timetable starts with `<=`.
+- A visit that was due after the new track starts is never past. One that wasn't yet due to clear is
+  only past if the place is "now clear".
+
+**The rows of the report, and the files**
+
+- Each visit that's found gets one row of the timetable, with its own place, times and number, and
+  the rows are in order of arrival. This stops before the rows are turned into text.
+- A place's rows of changes show each of its old visits, and mark as "(past)" just those that were
+  left out as past. This stops before the rows are gathered and lined up.
+- An accepted file yields as many places, or track points and an outline, as it has lines that
+  aren't blank or comments. What's read from each line is only tested.
+- No timetable is printed if reading any of the files has failed.
 
 ## What's only tested
 
-- The time that a place spends wholly inside the storm, the `<=` and `>=` marks, turning corners and
-  track points into edges and moves, and refusing an outline that touches itself. The tests compare
-  these, and each place's whole list of visits, with a separate slow model on random storms.
-- Reading the files, choosing which old and new times to compare, and the printed text. The rules
-  for an early and a late storm are tried on random timetables that are reissued minute by minute.
+Most of these are compared with slow models that use none of the program's code.
+
+- The printed text, and that each place is printed with its own visits and changes. Whole reports
+  for random storms and places are compared with a model's, to the letter.
+- Exactly when a visit is past, and the changes that give no minutes. That model has those rules
+  too, and those for an early and a late storm are tried on timetables reissued minute by minute.
+- That each name, point and minute is read as it's written, that every mistake is refused, and that
+  a refusal names a line that's wrong. Random untidy and mistyped files are compared with a model.
+- That an outline is refused just when it touches itself.
+- That nothing panics, on damaged files and on the largest numbers.
 - A large run, with 100,000 visits from an outline of 4,002 corners.
