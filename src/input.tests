@@ -19,6 +19,7 @@ fn forecast_error(text: Str) -> Text {
 }
 
 const triangle = "outline: 0,0 4,0 0,4\n"
+const odd_break = "there's a line break here that isn't LF or CR LF"
 
 test "places are read past comments, blank lines, tabs and Windows line ends" {
   places =
@@ -51,6 +52,18 @@ test "a carriage return can't hide a place or a track point in a comment" {
   expect places_error("town A: 1,2\n# North\rtown B: 3,4\n") == refusal
   expect forecast_error("at 0: 0,0\n# It veers\rat 5: 9,9\nat 9: 0,1\n{triangle}") == refusal
   expect places_error("# North\r\r\ntown B: 3,4\n# End\r") == "accepted"
+}
+
+test "no other kind of line break can hide a place or a track point" {
+  mark = each("\u{2028}", "\u{2029}", "\u{85}", "\u{b}", "\u{c}")
+  expect places_error("town A: 1,2\n# North{mark}town B: 3,4\n") == "2: {odd_break}"
+  expect forecast_error("at 0: 0,0\n# It veers{mark}at 5: 9,9\nat 9: 0,1\n{triangle}")
+    == "2: {odd_break}"
+  expect places_error("# North{mark}\ntown B: 3,4") == "accepted"
+}
+
+test "a town with no point isn't taken for the start of the next one's name" {
+  expect places_error("town A{each("\r", "\u{2028}")}town B: 3,4") == "1: {odd_break}"
 }
 
 test "mistakes in points" {
