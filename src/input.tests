@@ -1,5 +1,5 @@
 import random
-import ./model_files { Reading }
+import ./model_files { Reading, other_breaks }
 import ./model_report { Site }
 import ./scenes { forecast_lines, place_lines, random_scene, random_sites }
 import ./visits { visits }
@@ -172,6 +172,34 @@ test "every place, corner and track point that's written is read" (seed: u64) {
   lines.insert(rng.below(lines.size + 1), outline)
   expect forecast_read(untidy(edit rng, lines))
     == Reading { corners: storm.corners, track: storm.track }
+}
+
+// Puts comments among the lines, and ends any one line or comment with `mark` in place of LF.
+fn with_one_break(edit rng: random.Rng, lines: [Text], mark: Str) -> Text {
+  var shown = copy lines
+  for _ in 0..rng.below(4) { shown.insert(rng.below(shown.size + 1), "# North") }
+  odd = rng.below(shown.size)
+  List.filled_by(shown.size, at => "{shown[at]}{if at == odd { mark } else { "\n" }}").join("")
+}
+
+test "however its lines end, a file is read as an editor shows it, or refused" (seed: u64) {
+  var rng = random.new(seed)
+  (sites, storm) = (random_sites(edit rng), random_scene(edit rng))
+  whole = Reading { corners: storm.corners, track: storm.track }
+  for mark in other_breaks {
+    places = with_one_break(edit rng, place_lines(sites), mark)
+    forecast = with_one_break(edit rng, forecast_lines(storm), mark)
+    has_places = (places_read(places) == Reading { sites }) catch mistake {
+      is_fair(mistake, Reading.of_places(places), true)
+    }
+
+    has_forecast = (forecast_read(forecast) == whole) catch mistake {
+      is_fair(mistake, Reading.of_forecast(forecast), true)
+    }
+
+    expect (places, has_places) == (places, true)
+    expect (forecast, has_forecast) == (forecast, true)
+  }
 }
 
 // A refusal names a line that's wrong. If none is, something has to be missing from the file.

@@ -25,12 +25,23 @@ fn split_line(text: Str) -> Line? {
   Line { keyword, label: heading[keyword.size..].trim(), points }
 }
 
+// Unicode says that a line has to end at each of these, as it does at a line feed.
+pub const other_breaks: List<Text> = ["\r", "\u{b}", "\u{c}", "\u{85}", "\u{2028}", "\u{2029}"]
+
+// Whether an editor may show words from this line on more than one.
+fn looks_like_several(line: Str) -> Bool {
+  var shown: Text = line
+  for mark in other_breaks { shown = shown.replace(mark, "\n") }
+  shown.lines().count(part => not part.is_blank()) > 1
+}
+
 fn read_lines(text: Str, add: fn(edit Reading, Line) -> Bool) -> Reading {
   var reading = Reading {}
   for at, raw in text.split('\n').list() {
     content = raw.trim()
-    if content == "" or (content[0] == '#' and not content.has('\r')) { continue }
-    is_right = split_line(content) is some(line) and add(edit reading, line)
+    is_skipped = content == "" or content[0] == '#'
+    is_right = not looks_like_several(content)
+      and (is_skipped or (split_line(content) is some(line) and add(edit reading, line)))
     if not is_right { reading.wrong_lines.push(at + 1) }
   }
 
