@@ -30,8 +30,9 @@
 - A road needs two points or more. Two towns, or two roads, can't have the same name.
 - A places file with no places is refused, since its timetable would look like an all-clear.
 - Of several mistakes in a file, one is reported, and it isn't always the first.
-- A line ends with LF or CR LF. A comment with a lone CR in the middle is refused, since an editor
-  may show the rest as a line of its own.
+- A line ends with LF or CR LF. One with any other line break in the middle is refused, even if it's
+  a comment, since an editor may show the rest as a line of its own. Those breaks are a lone CR, a
+  vertical tab, a form feed, U+0085, U+2028 and U+2029.
 - An outline's corners may run either way around, and a corner that repeats the next is skipped.
 - Changes compare printed times: the first arrival, the last clearing, the number of visits, and the
   breaks between them. A place with no change isn't listed.

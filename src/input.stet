@@ -117,9 +117,9 @@ fn read_entries(text: Str) -> List<Entry> {
   for index, raw in lines_of(text) {
     (line, content) = (index + 1, raw.trim())
 
-    // An editor may show what follows as a line of its own, which would be skipped without a word.
-    if content.starts_with("#") and content.has('\r') {
-      fail Mistake { line, message: "a comment has a carriage return with no line feed after it" }
+    // An editor may show what follows as a line of its own, which would be lost without a word.
+    if has_inner_break(content) {
+      fail Mistake { line, message: "there's a line break here that isn't LF or CR LF" }
     }
 
     if content.is_empty() or content.starts_with("#") { continue }
@@ -136,6 +136,12 @@ fn read_entries(text: Str) -> List<Entry> {
   }
 
   entries
+}
+
+// These are the characters, besides LF, at which Unicode ends a line.
+fn has_inner_break(line: Str) -> Bool {
+  unicode.trim(line).chars
+    .any(c => c is '\r' | '\u{b}' | '\u{c}' | '\u{85}' | '\u{2028}' | '\u{2029}')
 }
 
 fn read_point(word: Str, line: Int) -> Point {

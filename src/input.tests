@@ -48,7 +48,7 @@ test "mistakes in places" {
 }
 
 test "a carriage return can't hide a place or a track point in a comment" {
-  refusal = "2: a comment has a carriage return with no line feed after it"
+  refusal = "2: {odd_break}"
   expect places_error("town A: 1,2\n# North\rtown B: 3,4\n") == refusal
   expect forecast_error("at 0: 0,0\n# It veers\rat 5: 9,9\nat 9: 0,1\n{triangle}") == refusal
   expect places_error("# North\r\r\ntown B: 3,4\n# End\r") == "accepted"
