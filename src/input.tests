@@ -47,6 +47,16 @@ test "mistakes in places" {
   expect places_error("town A: 1,2\nroad A: 1,2 3,4") == "accepted"
 }
 
+test "a name can't be used twice by typing it another way" {
+  again = each("E\u{301}loi Bay", "\u{c9}loi\u{a0}Bay", "\u{c9}loi Bay\u{200e}")
+  expect places_error("town \u{c9}loi Bay: 1,2\ntown {again}: 3,4")
+    == "2: the town on line 1 has the same name"
+}
+
+test "a name that can't be seen is no name" {
+  expect places_error("town {each("\u{200e}", "\u{200b}")}: 1,2") == "1: a town needs a name"
+}
+
 test "a carriage return can't hide a place or a track point in a comment" {
   refusal = "2: {odd_break}"
   expect places_error("town A: 1,2\n# North\rtown B: 3,4\n") == refusal
