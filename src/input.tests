@@ -184,6 +184,51 @@ test "every place, corner and track point that's written is read" (seed: u64) {
     == Reading { corners: storm.corners, track: storm.track }
 }
 
+// Each row has some ways to type what a reader sees as one thing, and no two rows look alike.
+const look_alikes: List<List<Text>> = [
+  ["e"],
+  ["E"],
+  ["\u{e9}", "e\u{301}", "e\u{200e}\u{301}"],
+  ["\u{c5}", "A\u{30a}", "\u{212b}"],
+  ["\u{1ec7}", "e\u{323}\u{302}", "e\u{302}\u{323}"],
+  ["\u{d55c}", "\u{1112}\u{1161}\u{11ab}"],
+  ["a b", "a\u{a0}b", "a\u{202f}b", "a \u{200b} b"],
+  ["ab"],
+  ["\u{fffd}", "\u{1}", "\u{1b}", "\u{202e}"],
+]
+
+const unseen: List<Text> = ["", "", "\u{ad}", "\u{200b}", "\u{200f}", "\u{2060}", "\u{feff}"]
+
+// Types a name that's given as rows of `look_alikes`, in any of the ways that it can be typed.
+fn typed(edit rng: random.Rng, name: [Int]) -> Text {
+  var text = unseen[rng.below(unseen.size)]
+  for row in name {
+    text.add(look_alikes[row][rng.below(look_alikes[row].size)])
+    text.add(unseen[rng.below(unseen.size)])
+  }
+
+  text
+}
+
+test "names are refused just when a reader can't see them, or tell them apart" (seed: u64) {
+  var rng = random.new(seed)
+  for _ in 0..30 {
+    first = List.filled_by(1 + rng.below(2), _ => rng.below(look_alikes.size))
+    other = List.filled_by(rng.below(3), _ => rng.below(look_alikes.size))
+    second = if rng.below(2) == 0 { first } else { other }
+    (kind, points) = [("town", "1,2"), ("road", "1,2 3,4")][rng.below(2)]
+    names: List<Text> = [typed(edit rng, first), typed(edit rng, second)]
+    text = names.map(name => "{kind} {name}: {points}\n").join("")
+    if second.is_empty() {
+      expect (text, places_error(text)) == (text, "2: a {kind} needs a name")
+    } else if second == first {
+      expect (text, places_error(text)) == (text, "2: the {kind} on line 1 has the same name")
+    } else {
+      expect read_places(text).map(place => place.name) == names
+    }
+  }
+}
+
 // Puts comments among the lines, and ends any one line or comment with `mark` in place of LF.
 fn with_one_break(edit rng: random.Rng, lines: [Text], mark: Str) -> Text {
   var shown = copy lines

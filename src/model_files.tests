@@ -48,10 +48,13 @@ fn read_lines(text: Str, add: fn(edit Reading, Line) -> Bool) -> Reading {
   reading
 }
 
+// The model's names are ASCII, so only their spacing can differ unseen.
+fn spaced(name: Str) -> Text { name.split(' ').filter(word => word != "").join(" ") }
+
 fn Reading.add_place(edit self, line: Line) -> Bool {
   fits = (line.keyword == "town" and line.points.size == 1)
     or (line.keyword == "road" and line.points.size > 1)
-  is_repeat = @sites.any(site => site.kind == line.keyword and site.name == line.label)
+  is_repeat = @sites.any(site => site.kind == line.keyword and spaced(site.name) == spaced(line.label))
   if not fits or is_repeat or line.label == "" { return false }
   @sites.push(Site { kind: line.keyword, name: line.label, points: line.points })
   true
