@@ -27,7 +27,10 @@
 - A road is reached while any part of it is under the storm.
 - Visits are listed by their printed arrival. In a tie, a place that the storm is already over comes
   first, and the rest keep the order of the places file.
-- A road needs two points or more. Two towns, or two roads, can't have the same name.
+- A road needs two points or more.
+- Two towns, or two roads, can't have the same name, and a name can't be invisible. Names are the
+  same if they differ only in unseen characters, or in how an accent or a space was typed. Capitals
+  count, and so do letters of other alphabets that look alike.
 - A places file with no places is refused, since its timetable would look like an all-clear.
 - Of several mistakes in a file, one is reported, and it isn't always the first.
 - A line ends with LF or CR LF. One with any other line break in the middle is refused, even if it's

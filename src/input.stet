@@ -26,7 +26,7 @@ pub fn read_places(text: Str) -> List<Place> {
   var places = List<Place>(), first_lines = Map<(Text, Text), Int>()
   for entry in read_entries(text) {
     places.push(read_place(entry))
-    first_line = first_lines.get_or_insert((entry.keyword, entry.label), entry.line)
+    first_line = first_lines.get_or_insert((entry.keyword, as_seen(entry.label)), entry.line)
     if first_line != entry.line {
       fail entry.mistake("the {entry.keyword} on line {first_line} has the same name")
     }
@@ -40,10 +40,17 @@ pub fn read_places(text: Str) -> List<Place> {
   places
 }
 
+// What a reader sees of a name in the report's tables, however its accents and spaces were typed.
+fn as_seen(name: Str) -> Text {
+  printed = unicode.format_table([[name]], [])
+  visible = unicode.split_where(printed, unicode.is_default_ignorable).join("")
+  unicode.nfc(unicode.words(visible).join(" "))
+}
+
 fn read_place(entry: Entry) -> Place {
   kind =
     Kind.from_name(entry.keyword) else fail entry.mistake(`expected "town NAME:" or "road NAME:"`)
-  if entry.label.is_empty() { fail entry.mistake("a {kind.name} needs a name") }
+  if as_seen(entry.label).is_empty() { fail entry.mistake("a {kind.name} needs a name") }
 
   match kind {
     :town => {

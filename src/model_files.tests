@@ -54,7 +54,8 @@ fn spaced(name: Str) -> Text { name.split(' ').filter(word => word != "").join("
 fn Reading.add_place(edit self, line: Line) -> Bool {
   fits = (line.keyword == "town" and line.points.size == 1)
     or (line.keyword == "road" and line.points.size > 1)
-  is_repeat = @sites.any(site => site.kind == line.keyword and spaced(site.name) == spaced(line.label))
+  is_repeat =
+    @sites.any(site => site.kind == line.keyword and spaced(site.name) == spaced(line.label))
   if not fits or is_repeat or line.label == "" { return false }
   @sites.push(Site { kind: line.keyword, name: line.label, points: line.points })
   true
