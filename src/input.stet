@@ -12,16 +12,16 @@ data Entry { line: Int, keyword: Text, label: Text, points: List<Point> }
 
 fn Entry.mistake(self, message: Str) -> Mistake { Mistake { line: @line, message } }
 
-// Skips a byte-order mark.
-fn lines_of(text: Str) -> List<Str> { text.trim_prefix("\u{feff}").lines() }
-
 spec fn says_something(line: Str) -> Bool { line.trim().size > 0 and line.trim()[0] != '#' }
+
+// How many lines of a file aren't blank or comments. A byte-order mark isn't part of the first.
+spec fn entry_count(text: Str) -> Int {
+  text.trim_prefix("\u{feff}").lines().count(line => says_something(line))
+}
 
 pub fn read_places(text: Str) -> List<Place> {
   // There's a place for each line that isn't blank or a comment.
-  claim if succeeds {
-    result.size == lines_of(text).count(line => says_something(line))
-  }
+  claim if succeeds { result.size == entry_count(text) }
 
   var places = List<Place>(), first_lines = Map<(Text, Text), Int>()
   for entry in read_entries(text) {
@@ -66,9 +66,7 @@ fn read_place(entry: Entry) -> Place {
 
 pub fn read_forecast(text: Str) -> Forecast {
   // Each line that isn't blank or a comment is a track point, apart from one for the outline.
-  claim if succeeds {
-    result.track.size + 1 == lines_of(text).count(line => says_something(line))
-  }
+  claim if succeeds { result.track.size + 1 == entry_count(text) }
 
   var drawn: Outline? = none, track = List<TrackPoint>()
   for done, entry in read_entries(text) {
@@ -116,12 +114,10 @@ fn describe_edge(edge: Segment) -> Text {
 
 // Skips blank lines and comments. A # later in a line may be part of a name.
 fn read_entries(text: Str) -> List<Entry> {
-  claim if succeeds {
-    result.size == lines_of(text).count(line => says_something(line))
-  }
+  claim if succeeds { result.size == entry_count(text) }
 
   var entries = List<Entry>()
-  for index, raw in lines_of(text) {
+  for index, raw in text.trim_prefix("\u{feff}").lines() {
     (line, content) = (index + 1, raw.trim())
 
     // An editor may show what follows as a line of its own, which would be lost without a word.
