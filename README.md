@@ -92,6 +92,18 @@ that starts in a break which the old timetable rounded shut reports a later arri
 storm is the same. And if a past visit lingers while another is still to come, the lingering one is
 compared with that other, and the storm is said to arrive earlier.
 
+Nor does it know what a storm does after its track ends, so it can also mislead when the two tracks
+end at different minutes:
+
+- An old visit that's beyond the new track is still compared if there's a new visit left to pair it
+  with. So if an earlier visit splits in two or lingers, the storm is said to clear much earlier,
+  and nothing says that the track ends too soon to tell.
+- A storm that was due, but is so slow that it hasn't arrived when the new track ends, gives "now
+  clear".
+- If a place's old visits are all past, a further one that only the longer new track shows is taken
+  for a late storm.
+- A track that ends in a break which the old timetable rounded shut reports an earlier clearing.
+
 ## What's proved
 
 A *contact* is an instant of the track at which some point of a place is on the storm's edge or

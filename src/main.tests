@@ -234,6 +234,55 @@ test "a track that starts in a break which was rounded shut reports a later arri
   })
 }
 
+// These four are the limits that README.md gives, and NOTES.md asks the owner about.
+test "a visit beyond the track is compared, if the new track has a visit to spare" with scenarios {
+  expected = """
+    Kind  Place  Was       Now       Change
+    road  Loop   10 to 20  10 to 12  clears 60 min earlier
+                 70 to 80  18 to 20  the breaks between visits have moved
+
+    """
+  with_tool(() => {
+    expect reissue(loop_road, square_from(0, 0, 90), fork_from(5, 5, 60)) == expected
+  })
+}
+
+test "a slow storm that hasn't arrived when a short track ends is called clear" with scenarios {
+  expected = """
+    Kind  Place  Was              Now   Change
+    town  Ashby  10 to 20 (past)  none  now clear at minute 11
+
+    """
+  with_tool(() => {
+    expect reissue(ashby, square_from(0, 0, 90), square_from(0, 11, 15)) == expected
+  })
+}
+
+test "a second visit that only a longer track shows is taken for a late one" with scenarios {
+  expected = """
+    Kind  Place  Was       Now       Change
+    road  Loop   10 to 20  70 to 80  arrives 60 min later
+                                     clears 60 min later
+
+    """
+  with_tool(() => {
+    expect reissue(loop_road, square_from(0, 0, 50), square_from(30, 30, 90)) == expected
+  })
+}
+
+test "a track that ends in a break which was rounded shut reports an earlier clearing"
+    with scenarios {
+  expected = """
+    Kind  Place  Was     Now     Change
+    town  Ashby  2 to 6  2 to 4  clears 2 min earlier
+
+    """
+  start = "outline: 0,0 10,0 10,10 8,10 8,2 2,2 2,10 0,10\nat 0: 0,0"
+  with_tool(() => {
+    expect reissue("town Ashby: 21,5", "{start}\nat 10: 40,0", "{start}\nat 4: 16,0") == expected
+  })
+}
+
 test "a storm that misses everything says so, and a name can't control the terminal"
     with scenarios {
   with_tool(() => {
