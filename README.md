@@ -125,8 +125,8 @@ The proofs are about runs that finish, and rely on Stet's own libraries.
 
 - If no change is found, the old and new visits agree at every time after the new track starts.
 - A forecast has no changes from itself.
-- The old visits that are compared are all those that aren't past, apart from any at the end that
-  are beyond the new track. The first of those is reported as such.
+- The old visits that aren't past are all compared, apart from any at the end that are beyond the
+  new track and have no new visit left to pair with. The first of those is reported as such.
 - A shift in minutes is the new time minus the old, for the first arrival or the last clearing of
   the visits that are compared. It's given just when that time has surely moved, allowing for the
   marks, and isn't called exact if either time has one.
@@ -140,8 +140,8 @@ The proofs are about runs that finish, and rely on Stet's own libraries.
 
 - Each visit that's found gets one row of the timetable, with its own place, times and number, and
   the rows are in order of arrival. This stops before the rows are turned into text.
-- A place's rows of changes show each of its old visits, and mark as "(past)" just those that were
-  left out as past. This stops before the rows are gathered and lined up.
+- A place with changes has a row for each of its old visits, and "(past)" marks just those that were
+  left out as past. The times in those rows are only tested, as is gathering the rows.
 - An accepted file yields as many places, or track points and an outline, as it has lines that
   aren't blank or comments. What's read from each line is only tested.
 - No timetable is printed if reading any of the files has failed.
@@ -156,6 +156,7 @@ Most of these are compared with slow models that use none of the program's code.
   too, and those for an early and a late storm are tried on timetables reissued minute by minute.
 - That each name, point and minute is read as it's written, that every mistake is refused, and that
   a refusal names a line that's wrong. Random untidy and mistyped files are compared with a model.
+- That no kind of line break hides a line, and that names which look the same count as the same.
 - That an outline is refused just when it touches itself.
 - That nothing panics, on damaged files and on the largest numbers.
 - A large run, with 100,000 visits from an outline of 4,002 corners.
