@@ -23,6 +23,7 @@ pub type Change =
   | visit_count(was: Int, now: Int)
   | breaks_moved
   | beyond_track(arrived: Int)  // The new track ends too soon to confirm or rule out a visit.
+  | not_ruled_out  // The storm was due after the new track ends, and may still come then.
 
 spec fn is_stormy(listed: [Visit], halves: i128) -> Bool {
   any visit in listed {
@@ -71,7 +72,8 @@ spec fn Change.is_true_of(self, was: [Visit], now: [Visit]) -> Bool {
     :breaks_moved => was.size == now.size and any at in 1..was.size {
       was[at - 1].clears != now[at - 1].clears or was[at].arrives != now[at].arrives
     }
-    :now_clear | :beyond_track(_) => false  // These are about visits that weren't compared.
+    // These don't come from comparing visits.
+    :now_clear | :beyond_track(_) | :not_ruled_out => false
   }
 }
 
@@ -113,11 +115,28 @@ pub fn changes(previous: [Visit], current: [Visit], minutes: Span) -> List<Chang
   // Nobody is told that they're clear while the storm is over them.
   claim if result.has(:now_clear) { current.is_empty() or not current[0].arrives.is_open }
 
+  // Nobody is stood down for minutes that the new track doesn't reach.
+  claim if any visit in previous { visit.clears.minute > minutes.last } {
+    any change in result {
+      change is :beyond_track(_) | :not_ruled_out | :dropped | :clearing(:unknown)
+    }
+  }
+
+  // A visit isn't ruled out just when the last old one outlasts the track, unless the place has
+  // another warning. That's the last change.
+  claim result.has(:not_ruled_out)
+    == ((previous.last() is some(before) and before.clears.minute > minutes.last)
+      and not (current.last() is some(after) and after.clears.is_open)
+      and not any change in result { change is :beyond_track(_) | :dropped })
+
+  claim every at, change in result { change != :not_ruled_out or at == result.size - 1 }
+
   // The visits that are compared are all those after the past ones, up to any beyond the track.
   spec gone = past_count(previous, current, minutes)
   spec end = gone + compared_count(previous[gone..], current, minutes)
   claim every change in result {
-    change is :now_clear | :beyond_track(_) or change.is_true_of(previous[gone..end], current)
+    change is :now_clear | :beyond_track(_) | :not_ruled_out
+      or change.is_true_of(previous[gone..end], current)
   }
 
   claim tells_of_shifts(result, previous[gone..end], current)
@@ -144,6 +163,13 @@ pub fn changes(previous: [Visit], current: [Visit], minutes: Span) -> List<Chang
 // A forecast compared with itself has no changes.
 pub proof fn same_forecast_has_no_changes(forecast: Forecast, place: Place) {
   claim changes(visits(forecast, place), visits(forecast, place), forecast.minutes()).is_empty()
+}
+
+// A track that ends no sooner than the previous one is never too short to rule out a visit.
+pub proof fn only_a_shorter_track_leaves_doubt(earlier: Forecast, latest: Forecast, place: Place) {
+  claim if latest.minutes().last >= earlier.minutes().last {
+    not changes(visits(earlier, place), visits(latest, place), latest.minutes()).has(:not_ruled_out)
+  }
 }
 
 // Returns how many of the previous visits are past, and so aren't compared with the new ones.

@@ -155,6 +155,12 @@ fn change_rows(site: Site, earlier: Scene, storm: Scene) -> List<List<Text>> {
     notes.push("the track ends too soon to show the visit at {was[end].arrives}")
   }
 
+  is_warned = now.any(visit => visit.is_there_at_end)
+    or notes.any(note => note.contains("too soon to show") or note.contains("now not reached"))
+  if was.last() is some(visit) and visit.clears > last and not is_warned {
+    notes.push("the track ends too soon to rule out a visit after {last}")
+  }
+
   if notes.is_empty() { return [] }
 
   blank: List<Text> = ["", "", "", "", ""]

@@ -114,6 +114,11 @@ fn change_rows(place: Place, was: [Visit], now: [Visit], minutes: Span) -> List<
       and result[at][2] == visit_text(visit, at < past_count(was, now, minutes))
   }
 
+  // Each change is shown too, in order, even if there are more changes than visits.
+  claim every at, change in changes(was, now, minutes) {
+    at < result.size and result[at].size == 5 and result[at][4] == change_text(change, minutes)
+  }
+
   notes = changes(was, now, minutes).map(change => change_text(change, minutes))
   if notes.is_empty() { return [] }
 
@@ -154,6 +159,7 @@ fn change_text(change: Change, minutes: Span) -> Text {
     :visit_count(was, now) => "{now.with_noun("visit", "visits")} instead of {was}"
     :breaks_moved => "the breaks between visits have moved"
     :beyond_track(minute) => "the track ends too soon to show the visit at {minute}"
+    :not_ruled_out => "the track ends too soon to rule out a visit after {minutes.last}"
   }
 }
 

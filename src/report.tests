@@ -58,7 +58,8 @@ test "the random comparisons include every kind of change" {
     "1 visit instead",
     "visits instead",
     "the breaks",
-    "too soon",
+    "too soon to show",
+    "too soon to rule out",
   ]
   expect phrases.filter(phrase => not printed.contains(phrase)) == []
 }

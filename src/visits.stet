@@ -87,11 +87,20 @@ pub spec fn is_timetable(listed: [Visit], minutes: Span) -> Bool {
   every visit in listed {
     // Only an arrival at the track's start is open. A visit that ends by then is the storm being
     // there at that instant.
-    if visit.arrives.is_open {
+    fits_start = if visit.arrives.is_open {
       visit.arrives.minute == minutes.first
     } else {
       visit.clears.minute > minutes.first
     }
+
+    // No clearing is after the track's end, and only one at its end is open.
+    fits_end = if visit.clears.is_open {
+      visit.clears.minute == minutes.last
+    } else {
+      visit.clears.minute <= minutes.last
+    }
+
+    fits_start and fits_end
   }
 }
 
