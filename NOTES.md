@@ -31,10 +31,15 @@ decides. Each has a test in src/main.tests.
 4. Separate visits are printed separately, unless their printed intervals touch.
 5. I'm never given a clearing time if the storm is still over me when the track ends.
 6. If my times after the new track's start have changed since the previous forecast, I'm told, and
-   in the right direction for the visits that are compared. README.md gives the limit on pairing.
+   in the right direction for the visits that are compared. README.md gives the limits on pairing.
 7. A mistake in a file is refused with its line. It never yields part of a timetable.
 8. If I had any visit in the previous forecast, I'm never called "newly in the path".
 9. A forecast compared with itself has no changes.
+10. If the previous timetable had the storm over me after the new track's last minute, my changes
+    always say that the track ends too soon, that I'm not reached by that minute, or that my
+    clearing time isn't known.
+11. I'm never told that the track ends too soon to rule out a visit when the new track ends at or
+    after the old one's last minute.
 
 ## Other rules
 - The outline is drawn on the map, where the storm is at the track's first minute. It isn't a shape

@@ -86,23 +86,42 @@ They lose the mark, and are compared with the new ones.
 
     town  Ashby  10 to 20  <=22 to 25  clears 5 min later
 
-**The limit.** The program doesn't know what the storm did before the new track starts, so near that
-minute it may pair the wrong visits. The Was and Now columns are what to trust. For example, a track
-that starts in a break which the old timetable rounded shut reports a later arrival, though the
-storm is the same. And if a past visit lingers while another is still to come, the lingering one is
-compared with that other, and the storm is said to arrive earlier.
+**A track that ends too soon.** A forecast says nothing of what comes after its last minute, N. So
+if a place's last old visit has a printed clearing later than N, marked `>=` or not, its last change
+is **the track ends too soon to rule out a visit after N**. The storm may have gone for good, or it
+may still come, so the changes above that line aren't an all-clear.
+
+    town  Carlow  51 to 61  36 to 46  arrives 15 min earlier
+                                      clears 15 min earlier
+                                      the track ends too soon to rule out a visit after 60
+
+An old clearing at N itself earns no such line. It's also left out if the place is warned already:
+
+- It's told "the track ends too soon to show the visit at M". That old visit was due at N or later,
+  and has no new one left to pair with.
+- It's told "now not reached by minute N".
+- Its last new clearing is marked `>=`, so it's told "clearing time isn't known".
+
+**The limits.** The program doesn't know what the storm did before the new track starts, so near
+that minute it may pair the wrong visits. The Was and Now columns are what to trust. For example, a
+track that starts in a break which the old timetable rounded shut reports a later arrival, though
+the storm is the same. And if a past visit lingers while another is still to come, the lingering one
+is compared with that other, and the storm is said to arrive earlier.
 
 Nor does it know what a storm does after its track ends, so it can also mislead when the two tracks
 end at different minutes:
 
 - An old visit that's beyond the new track is still compared if there's a new visit left to pair it
-  with. So if an earlier visit splits in two or lingers, the storm is said to clear much earlier,
-  and nothing says that the track ends too soon to tell.
+  with. So if an earlier visit splits in two or lingers, the storm is said to clear much earlier.
 - A storm that was due, but is so slow that it hasn't arrived when the new track ends, gives "now
   clear".
+- A track that ends in a break which the old timetable rounded shut reports an earlier clearing.
 - If a place's old visits are all past, a further one that only the longer new track shows is taken
   for a late storm.
-- A track that ends in a break which the old timetable rounded shut reports an earlier clearing.
+
+In the first three, the place is also told that the track ends too soon if its last old clearing is
+later than N. If that was at N or before, it may get no warning. For example, a town that was 10 to
+20, and that a slow storm hasn't reached on a track from 11 to 20, is told only "now clear".
 
 ## What's proved
 
@@ -125,6 +144,10 @@ The proofs are about runs that finish, and rely on Stet's own libraries.
 
 - If no change is found, the old and new visits agree at every time after the new track starts.
 - A forecast has no changes from itself.
+- If any old visit has a printed clearing after the new track's last minute, a change says that the
+  track ends too soon, that the place isn't reached by then, or that its clearing time isn't known.
+- "The track ends too soon to rule out a visit" is given just when the rule above says, and comes
+  last. It's never given if the new track ends at or after the old one's last minute.
 - The old visits that aren't past are all compared, apart from any at the end that are beyond the
   new track and have no new visit left to pair with. The first of those is reported as such.
 - A shift in minutes is the new time minus the old, for the first arrival or the last clearing of
@@ -141,7 +164,8 @@ The proofs are about runs that finish, and rely on Stet's own libraries.
 - Each visit that's found gets one row of the timetable, with its own place, times and number, and
   the rows are in order of arrival. This stops before the rows are turned into text.
 - A place with changes has a row for each of its old visits, and "(past)" marks just those that were
-  left out as past. The times in those rows are only tested, as is gathering the rows.
+  left out as past. Each of its changes has a row too, in order. The times and the words in those
+  rows are only tested, as is gathering the rows.
 - An accepted file yields as many places, or track points and an outline, as it has lines that
   aren't blank or comments. What's read from each line is only tested.
 - No timetable is printed if reading any of the files has failed.
@@ -152,8 +176,9 @@ Most of these are compared with slow models that use none of the program's code.
 
 - The printed text, and that each place is printed with its own visits and changes. Whole reports
   for random storms and places are compared with a model's, to the letter.
-- Exactly when a visit is past, and the changes that give no minutes. That model has those rules
-  too, and those for an early and a late storm are tried on timetables reissued minute by minute.
+- Exactly when a visit is past, and the other changes that give no shift in minutes. That model has
+  those rules too, and those for an early and a late storm are tried on timetables reissued minute
+  by minute.
 - That each name, point and minute is read as it's written, that every mistake is refused, and that
   a refusal names a line that's wrong. Random untidy and mistyped files are compared with a model.
 - That no kind of line break hides a line, and that names which look the same count as the same.

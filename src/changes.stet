@@ -156,7 +156,14 @@ pub fn changes(previous: [Visit], current: [Visit], minutes: Span) -> List<Chang
   compared = compared_count(ahead, current, minutes)
   var found = differences(ahead[..compared], current)
   if past > over_count(previous, current, minutes) { found.insert(0, :now_clear) }
-  if ahead.get(compared) is some(visit) { found.push(:beyond_track(visit.arrives.minute)) }
+  if ahead.get(compared) is some(visit) {
+    found.push(:beyond_track(visit.arrives.minute))
+  } else if outlasts(previous, minutes)
+      and not found.has(:dropped)
+      and not is_there_at_end(current) {
+    found.push(:not_ruled_out)
+  }
+
   found
 }
 
@@ -231,6 +238,14 @@ fn has_ended_early(remaining: [Visit], current: [Visit], minutes: Span) -> Bool 
 
 fn is_there_at_start(listed: [Visit]) -> Bool {
   listed.first() is some(visit) and visit.arrives.is_open
+}
+
+fn is_there_at_end(listed: [Visit]) -> Bool {
+  listed.last() is some(visit) and visit.clears.is_open
+}
+
+fn outlasts(listed: [Visit], minutes: Span) -> Bool {
+  listed.last() is some(visit) and visit.clears.minute > minutes.last
 }
 
 fn differences(was: [Visit], now: [Visit]) -> List<Change> {

@@ -72,11 +72,25 @@ test "a shorter track doesn't call off a later visit" {
   expect compare("70-80", "") == [:beyond_track(70)]
   expect compare("20-30 60-80 90-95", "20-30") == [:beyond_track(60)]
   expect compare("20-30 70-80", "") == [:dropped, :beyond_track(70)]
-  expect compare("70-80", "45-55") == [:arrival(:by(-25)), :clearing(:by(-25))]
+  expect compare("70-80", "45-55") == [:arrival(:by(-25)), :clearing(:by(-25)), :not_ruled_out]
+}
+
+test "a visit isn't ruled out if the storm was due after the track's last minute" {
+  expect compare("20-61", "20-60") == [:clearing(:by(-1)), :not_ruled_out]
+  expect compare("20-61..", "20-60") == [:clearing(:at_least(-1)), :not_ruled_out]
+  expect compare("20-60", "20-59") == [:clearing(:by(-1))]
+  expect compare("20-60..", "20-59") == [:clearing(:at_least(-1))]
+}
+
+test "a place that's warned of the track's end isn't warned again" {
+  expect compare("20-65 70-80", "20-30") == [:clearing(:by(-35)), :beyond_track(70)]
+  expect compare("5-12 50-70", "") == [:now_clear, :dropped]
+  expect compare(each("20-70", "20-70.."), "20-60..") == [:clearing(:unknown)]
 }
 
 test "a visit has only ended early if it had arrived" {
-  expect compare(each("9-20", "..0-11", "..10-20", "2-5..", "9-70.."), "") == [:now_clear]
+  expect compare(each("9-20", "..0-11", "..10-20", "2-5.."), "") == [:now_clear]
+  expect compare("9-70..", "") == [:now_clear, :not_ruled_out]
   expect compare(each("10-20", "11-20", "..11-20"), "") == [:dropped]
 }
 
@@ -91,7 +105,8 @@ test "a visit has only ended early if the new track is a visit short" {
   expect compare(each("5-12 20-30", "0-2 5-12 20-30"), "20-30") == [:now_clear]
   expect compare(each("5-30", "0-2 5-30"), "20-30") == [:arrival(:by(15))]
   expect compare("5-30 60-70", "20-30") == [:arrival(:by(15)), :beyond_track(60)]
-  expect compare("5-30 59-70", "20-30") == [:now_clear, :arrival(:by(-39)), :clearing(:by(-40))]
+  expect compare("5-30 59-70", "20-30")
+    == [:now_clear, :arrival(:by(-39)), :clearing(:by(-40)), :not_ruled_out]
 }
 
 test "only one visit ends early, and the rest are compared" {

@@ -59,6 +59,7 @@ test "changes from a slower storm follow the timetable" with scenarios {
     town  Notch  10 to 20     5 to 6     arrives 5 min earlier
                               9 to 10    clears 10 min earlier
                                          2 visits instead of 1
+                                         the track ends too soon to rule out a visit after 15
     road  Ring   15 to 40     7 to >=15  arrives 8 min earlier
                                          clearing time isn't known
 
