@@ -1,26 +1,7 @@
 # Notes
 
 ## Open questions
-The timetable is right in each of these cases, but the words under Change mislead. The owner asked
-for just two rules on pairing visits, with all else printed as before, so they stay until the owner
-decides. Each has a test in src/main.tests.
-
-- **Should an old visit beyond the new track ever be paired with a new one?** Today it is, if a new
-  one is left over. A road was 10 to 20 and 70 to 80. The new track ends at 60, and splits the first
-  visit into 10 to 12 and 18 to 20. The road is told "clears 60 min earlier", though nothing is
-  known about minute 70. The safer choice is always to say that the track ends too soon. But then a
-  visit that really moved from 70 to 45 wouldn't be called 25 minutes earlier.
-- **Should "now clear" need a sign that the storm has passed?** Today it doesn't. A town was 10 to
-  20, and the storm slows, so that it's still approaching when a track for minutes 11 to 15 ends.
-  The town is told "now clear at minute 11". It could be told "now not reached by minute 15" instead
-  whenever the old visit was due to outlast the new track, though it may really have been passed.
-- **Is a visit after the old track's end a late storm, or a further visit?** Today it's late, if all
-  of the old visits are past. A road was 10 to 20 on a track that ended at 50. The same storm, on a
-  track from 30 to 90, comes back at 70, and the road is told "arrives 60 min later". It could be
-  told of a further visit instead, though a storm that's very late would then get the same words.
-- **Should a clearing at the new track's last minute be compared?** Today it is. If the track ends
-  in a break that the old timetable rounded shut, the same storm "clears 2 min earlier", and is back
-  within a minute. It could say that the clearing time isn't known.
+None.
 
 ## Rules that must always hold
 1. If the storm touches my town or road, however briefly, and even between track points, that moment
@@ -73,5 +54,11 @@ decides. Each has a test in src/main.tests.
 - The storm is over a place when the new track starts only if its arrival is marked `<=`. So a place
   can be "now clear at minute 10" and have a visit at 10, which was rounded down.
 - An old visit that lies beyond the end of the new track is never "now not reached". The report says
-  that the track ends too soon to show it, unless there's a new visit left to compare it with.
+  that the track ends too soon to show it, unless there's a new visit left to pair it with. Then
+  they're compared, since that's right for a storm that has sped up, and rule 10 still holds.
+- "Now clear" needs no sign that the storm has passed, so a slow storm that hasn't arrived gets it
+  too. One place may be told both "now clear" and "now not reached".
+- A clearing at the new track's last minute is compared like any other.
+- If a place's old visits are all past, a visit that only a longer new track shows is taken for a
+  late storm.
 - A control character in a name is printed as U+FFFD.

@@ -260,6 +260,17 @@ test "a slow storm that hasn't arrived when a short track ends isn't ruled out" 
   })
 }
 
+test "a slow storm is only called clear, if it was due to clear by the track's end" with scenarios {
+  expected = """
+    Kind  Place  Was              Now   Change
+    town  Ashby  10 to 20 (past)  none  now clear at minute 11
+
+    """
+  with_tool(() => {
+    expect reissue(ashby, square_from(0, 0, 90), square_from(0, 11, 20)) == expected
+  })
+}
+
 test "a second visit that only a longer track shows is taken for a late one" with scenarios {
   expected = """
     Kind  Place  Was       Now       Change
