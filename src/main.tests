@@ -389,6 +389,14 @@ test "a mistake names its file and line, and no timetable is printed" with scena
   })
 }
 
+test "a byte that isn't UTF-8 is refused with its line" with scenarios {
+  with_tool(() => {
+    write_file("places.txt", concat(["{ashby}\ntown Carlow: 40,5\ntown ", [0xc9], "vry: 30,5\n"]))
+    expect run_command("places.txt fork")
+      == CommandResult { exit_code: 2, stderr: "stormline: places.txt:3: it isn't UTF-8 text\n" }
+  })
+}
+
 test "a file that can't be read, and a wrong command line" with scenarios {
   with_tool(() => {
     expect run_command("places x")
