@@ -40,7 +40,8 @@ This prints the following. Without `--previous`, it leaves out the changes.
 `>=90` under Clears would mean that the storm is still there when the track ends, at minute 90.
 
 It exits with 1 for a mistake in a file, 2 for a wrong command line or a file that can't be read as
-UTF-8 text, and 3 if its output was lost.
+UTF-8 text, and 3 if its output was lost. If a file isn't UTF-8, the message names the first line
+with a wrong byte, even if that's a comment.
 
 ## The files
 
@@ -181,6 +182,7 @@ Most of these are compared with slow models that use none of the program's code.
   by minute.
 - That each name, point and minute is read as it's written, that every mistake is refused, and that
   a refusal names a line that's wrong. Random untidy and mistyped files are compared with a model.
+- Which line is named when a file isn't UTF-8, on random files with each kind of wrong byte.
 - That no kind of line break hides a line, and that names which look the same count as the same.
 - That an outline is refused just when it touches itself.
 - That nothing panics, on damaged files and on the largest numbers.

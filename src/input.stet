@@ -19,6 +19,17 @@ spec fn entry_count(text: Str) -> Int {
   text.trim_prefix("\u{feff}").lines().count(line => says_something(line))
 }
 
+// Returns a file's text, or fails with the first line that isn't UTF-8.
+pub fn decode(contents: [u8]) -> Str {
+  // Only a file that isn't UTF-8 is refused, and no byte of any other is changed.
+  claim if is_utf8(contents) { succeeds and result.bytes == contents } else { fails }
+
+  if contents.utf8() is some(text) { return text }
+  offset = contents.find_invalid_utf8() else panic("what isn't UTF-8 has an invalid byte")
+  line = 1 + contents[..offset].count(byte => byte == '\n')
+  fail Mistake { line, message: "it isn't UTF-8 text" }
+}
+
 pub fn read_places(text: Str) -> List<Place> {
   // There's a place for each line that isn't blank or a comment.
   claim if succeeds { result.size == entry_count(text) }

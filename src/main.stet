@@ -2,7 +2,7 @@
 import cli
 import io
 import system
-import ./input { Mistake, read_forecast, read_places }
+import ./input { Mistake, decode, read_forecast, read_places }
 import ./report { report }
 
 // Prints when a storm would reach and leave each town and road.
@@ -24,14 +24,22 @@ table Trouble | exit_code: u8 {
 
 data Failure { trouble: Trouble, message: Text }
 
+fn describe_mistake(file: cli.File, mistake: Mistake) -> Text {
+  line = if mistake.line is some(number) { ":{number}" } else { "" }
+  "{file.text()}{line}: {mistake.message}"
+}
+
 fn load<T: Owned>(file: cli.File, parse: fn(Str) -> T fails Mistake) -> T {
-  text = io.read_text(file.path()) catch e {
+  contents = io.read(file.path()) catch e {
     fail Failure { trouble: :unreadable, message: e.unquoted() }
   }
 
+  text = decode(contents) catch mistake {
+    fail Failure { trouble: :unreadable, message: describe_mistake(file, mistake) }
+  }
+
   parse(text) catch mistake {
-    line = if mistake.line is some(number) { ":{number}" } else { "" }
-    fail Failure { trouble: :mistake, message: "{file.text()}{line}: {mistake.message}" }
+    fail Failure { trouble: :mistake, message: describe_mistake(file, mistake) }
   }
 }
 

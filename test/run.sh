@@ -46,3 +46,11 @@ code=0
 [ "$code" = 1 ]
 [ ! -s out ]
 [ "$(cat err)" = "stormline: previous:303: minute 0 isn't later than minute 29993" ]
+
+# A byte that isn't UTF-8 is found among thousands of towns.
+printf 'town \311vry: 30,5\n' >> places
+code=0
+"$PROGRAM" places forecast > out 2> err || code=$?
+[ "$code" = 2 ]
+[ ! -s out ]
+[ "$(cat err)" = "stormline: places:10102: it isn't UTF-8 text" ]
