@@ -120,9 +120,9 @@ end at different minutes:
 - If a place's old visits are all past, a further one that only the longer new track shows is taken
   for a late storm.
 
-In the first three, the place is also told that the track ends too soon if its last old clearing is
-later than N. If that was at N or before, it may get no warning. For example, a town that was 10 to
-20, and that a slow storm hasn't reached on a track from 11 to 20, is told only "now clear".
+In the first three, the place also gets one of the warnings above if its last old clearing is later
+than N. If that was at N or before, it may get no warning. For example, a town that was 10 to 20,
+and that a slow storm hasn't reached on a track from 11 to 20, is told only "now clear".
 
 ## What's proved
 
