@@ -1,7 +1,8 @@
 # Notes
 
 ## Open questions
-None.
+- Do the years 1900 to 2999 limit only the dates that are written? They're taken to, so a short time
+  may run on into 3000, and a heading may show 1899 or 3000 in the report's zone.
 
 ## Rules that must always hold
 1. If the storm touches my town or road, however briefly, and even between track points, that moment
@@ -21,6 +22,11 @@ None.
     clearing time isn't known.
 11. I'm never told that the track ends too soon to rule out a visit when the new track ends at or
     after the old one's last minute.
+12. Every printed clock time, read with the heading's first date and zone, is exactly the minute that
+    the same track in bare minutes would give.
+13. The zones that I write or print in never change who is reached, at what instant, or what has
+    changed.
+14. A date or time that doesn't exist, or is out of order, is refused with its line.
 
 ## Other rules
 - The outline is drawn on the map, where the storm is at the track's first minute. It isn't a shape
@@ -29,7 +35,11 @@ None.
 - Nothing is assumed outside the track's minutes. A storm that's over a place when the track starts
   or ends has no known arrival or clearing there, and the timetable says so.
 - The previous forecast is a second outline and track, which the user names. It's worked out again
-  for today's places, and has to count its minutes from the same zero. Nothing is saved.
+  for today's places. In bare minutes, it has to count from the same zero. Nothing is saved.
+- The parts of a full time may have any number of spaces or tabs between them, as points may.
+- `UTC` has to be in capitals. `UTC-00:00` is a zone, and is the same as `UTC`.
+- A short time that repeats the time before it would be 24 hours later, so it's refused.
+- A previous forecast's own mistakes are reported before that of being the wrong kind.
 - An outline that crosses or touches itself is refused. That's likely to be two corners in the wrong
   order, which would leave towns out without a word.
 - A road is reached while any part of it is under the storm.
