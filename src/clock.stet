@@ -1,7 +1,8 @@
-// Dates, times of day and zones, as a track or the command line gives them.
+// Dates, times of day and zones, as they're written and printed.
 import time { Date }
 
-pub const day_minutes = 24 * 60
+const day_minutes = 24 * 60
+const days_in_400_years = 146_097
 
 const zone_forms = "UTC, UTC+HH:MM or UTC-HH:MM, from UTC-12:00 to UTC+14:00"
 
@@ -51,8 +52,11 @@ pub fn ClockTime.parse(text: Str) -> ClockTime {
   ClockTime { minute: date.day_number() * day_minutes + time_of_day - zone.ahead, zone }
 }
 
+// Days since 1970-01-01, in this time's zone.
+pub fn ClockTime.day(self) -> Int { (@minute + @zone.ahead).floor_div(day_minutes) }
+
 // Minutes since midnight, in this time's zone.
-pub fn ClockTime.time_of_day(self) -> Int { (@minute + @zone.ahead).floor_mod(day_minutes) }
+fn ClockTime.time_of_day(self) -> Int { (@minute + @zone.ahead).floor_mod(day_minutes) }
 
 // Returns when this zone's clocks next show `time_of_day`, if that's less than 12 hours later.
 pub fn ClockTime.next(self, time_of_day: Int) -> ClockTime? {
@@ -60,4 +64,34 @@ pub fn ClockTime.next(self, time_of_day: Int) -> ClockTime? {
 
   wait = (time_of_day - @time_of_day()).floor_mod(day_minutes)
   if 0 < wait < 12 * 60 { ClockTime { ..self, minute: @minute + wait } } else { none }
+}
+
+fn time_of_day_text(minutes: Int) -> Text {
+  require 0 <= minutes < day_minutes
+
+  "{(minutes / 60).zero_pad(2)}:{(minutes % 60).zero_pad(2)}"
+}
+
+pub fn Zone.text(self) -> Text {
+  if @ahead == 0 { return "UTC" }
+  if @ahead < 0 { "UTC-{time_of_day_text(-@ahead)}" } else { "UTC+{time_of_day_text(@ahead)}" }
+}
+
+// Enough short times take a track past 9999, where Date stops. The calendar repeats every 400
+// years.
+fn date_text(day: Int) -> Text {
+  date = Date.from_day_number(day.floor_mod(days_in_400_years))
+  year = date.year + 400 * day.floor_div(days_in_400_years)
+  "{year}-{date.month.zero_pad(2)}-{date.day.zero_pad(2)}"
+}
+
+// Gives the date and the time of day, as in 2027-06-14 23:30.
+pub fn ClockTime.dated_text(self) -> Text {
+  "{date_text(@day())} {time_of_day_text(@time_of_day())}"
+}
+
+// Gives the time of day and any difference in days from `first_day`, as in 00:10+1d.
+pub fn ClockTime.text_from(self, first_day: Int) -> Text {
+  (shown, days) = (time_of_day_text(@time_of_day()), @day() - first_day)
+  if days == 0 { shown } else if days < 0 { "{shown}{days}d" } else { "{shown}+{days}d" }
 }

@@ -1,3 +1,5 @@
+import ./model_clock { WallClock, first_of_month }
+
 test parse_time_of_day {
   "00:00" => 0
   "14:30" => 870
@@ -110,4 +112,35 @@ test wait {
   "2027-06-14 23:30 UTC-05:00", "00:10" => 40
   "1900-01-01 00:00 UTC+14:00", "00:10" => 10
   "2999-12-31 23:59 UTC-12:00", "00:00" => 1
+}
+
+fn told(full: Str) -> Text {
+  ClockTime.parse(full).text_from(ClockTime.parse("2027-06-14 23:30 UTC-05:00").day())
+}
+
+test told {
+  "2027-06-13 23:59 UTC-05:00" => "23:59-1d"
+  "2027-06-14 00:00 UTC-05:00" => "00:00"
+  "2027-06-14 23:59 UTC-05:00" => "23:59"
+  "2027-06-15 00:00 UTC-05:00" => "00:00+1d"
+  "2028-06-14 06:05 UTC-05:00" => "06:05+366d"
+}
+
+test "every zone is printed as the model's is, and reads back" {
+  for ahead in -720..=840 {
+    zone = Zone { ahead }
+    expect zone.text() == WallClock { zero: 0, ahead }.zone()
+    expect Zone.read(zone.text()) == zone
+  }
+}
+
+test "each month begins and ends as the model's does, even in years that can't be written" {
+  year = each(1900, 1969, 1970, 2000, 2027, 2028, 2100, 2369, 2370, 2400, 3000, 10_000, 12_345)
+  for month in 1..=12 {
+    wall = WallClock { zero: 1440 * first_of_month(year, month) - 60, ahead: 60 }
+    for minute in -1..=0 {
+      time = ClockTime { minute: wall.zero + minute, zone: Zone { ahead: 60 } }
+      expect time.dated_text() == wall.dated(minute)
+    }
+  }
 }

@@ -1,4 +1,5 @@
 // A storm's outline, and the track that it slides along.
+import ./clock { Zone }
 import ./contact { Slide }
 import ./outline { Outline }
 import ./plane { Point }
@@ -10,7 +11,9 @@ pub type Track = List<TrackPoint>
   where it.size >= 2 and every at in 1..it.size { it[at - 1].minute < it[at].minute }
 
 // The outline is drawn where the storm is at the track's first point.
-pub data Forecast { outline: Outline, track: Track }
+//
+// A track in clock times has its first point's zone, and counts its minutes as a ClockTime does.
+pub data Forecast { outline: Outline, track: Track, zone: Zone? = none }
 
 // The storm's move from one track point to the next. Its offsets are from where it was drawn.
 pub data Leg { minutes: Span, slide: Slide } where minutes.first < minutes.last

@@ -1,5 +1,6 @@
 // The report as README.md and NOTES.md describe it. It uses none of the program's code.
 import ./model { Printed, Scene }
+import ./model_clock { WallClock }
 
 pub data Site { kind: Text, name: Text, points: List<(Int, Int)> }
 
@@ -11,12 +12,30 @@ fn minutes_of(storm: Scene) -> (Int, Int) {
   (storm.track[0].0, storm.track[storm.track.size - 1].0)
 }
 
-fn arrives(visit: Printed) -> Text {
-  if visit.is_there_at_start { "<={visit.arrives}" } else { "{visit.arrives}" }
+// What a report tells the time by, and the minute at which its heading starts.
+data Dial { clock: WallClock?, first: Int }
+
+fn Dial.time(self, minute: Int) -> Text {
+  clock = @clock else return "{minute}"
+  days = clock.day(minute) - clock.day(@first)
+  sign = if days < 0 { "-" } else { "+" }
+  if days == 0 { clock.short(minute) } else { "{clock.short(minute)}{sign}{days.abs()}d" }
 }
 
-fn clears(visit: Printed) -> Text {
-  if visit.is_there_at_end { ">={visit.clears}" } else { "{visit.clears}" }
+fn Dial.after(self, word: Str, minute: Int) -> Text {
+  if @clock is none { "{word} {minute}" } else { @time(minute) }
+}
+
+fn arrives(visit: Printed, dial: Dial) -> Text {
+  if visit.is_there_at_start {
+    "<={dial.time(visit.arrives)}"
+  } else {
+    "{dial.time(visit.arrives)}"
+  }
+}
+
+fn clears(visit: Printed, dial: Dial) -> Text {
+  if visit.is_there_at_end { ">={dial.time(visit.clears)}" } else { "{dial.time(visit.clears)}" }
 }
 
 // Lines up rows of equal size. The first `numbers` columns are aligned right.
@@ -35,16 +54,17 @@ fn lined_up(rows: [List<Text>], numbers: Int) -> Text {
     .join("")
 }
 
-pub fn expected_timetable(sites: [Site], storm: Scene) -> Text {
+pub fn expected_timetable(sites: [Site], storm: Scene, clock: WallClock? = none) -> Text {
   (first, last) = minutes_of(storm)
+  dial = Dial { clock, first }
   var keyed = List<((Int, Bool, Int), List<Text>)>(), missed = List<List<Text>>()
   for position, site in sites {
     listed = visits_to(site, storm)
     if listed.is_empty() { missed.push([site.kind, site.name]) }
     for at, visit in listed {
       row: List<Text> = [
-        arrives(visit),
-        clears(visit),
+        arrives(visit, dial),
+        clears(visit, dial),
         site.kind,
         site.name,
         "{at + 1} of {listed.size}",
@@ -53,7 +73,13 @@ pub fn expected_timetable(sites: [Site], storm: Scene) -> Text {
     }
   }
 
-  var text = "Forecast for minutes {first} to {last}\n", rows = keyed.sorted().map(pair => pair.1)
+  span = if clock is some(wall) {
+    "{wall.dated(first)} to {wall.dated(last)} {wall.zone()}"
+  } else {
+    "minutes {first} to {last}"
+  }
+
+  var text = "Forecast for {span}\n", rows = keyed.sorted().map(pair => pair.1)
   rows.insert(0, ["Arrives", "Clears", "Kind", "Place", "Visit"])
   if rows.size > 1 { text.add("\n{lined_up(rows, 2)}") }
 
@@ -68,7 +94,7 @@ pub fn expected_timetable(sites: [Site], storm: Scene) -> Text {
   }
 
   if not missed.is_empty() {
-    text.add("\nNot reached by minute {last}\n{lined_up(missed, 0)}")
+    text.add("\nNot reached by {dial.after("minute", last)}\n{lined_up(missed, 0)}")
   }
 
   text
@@ -111,10 +137,10 @@ fn breaks(listed: [Printed]) -> List<(Int, Int)> {
   List.filled_by(listed.size - 1, at => (listed[at].clears, listed[at + 1].arrives))
 }
 
-fn compared_notes(was: [Printed], now: [Printed], last: Int) -> List<Text> {
+fn compared_notes(was: [Printed], now: [Printed], last: Int, dial: Dial) -> List<Text> {
   if was == now { return [] }
   if was.is_empty() { return ["newly in the path"] }
-  if now.is_empty() { return ["now not reached by minute {last}"] }
+  if now.is_empty() { return ["now not reached by {dial.after("minute", last)}"] }
 
   var notes = List<Text>()
   was_due_and_is_here = now[0].is_there_at_start and was[0].arrives <= now[0].arrives
@@ -134,31 +160,31 @@ fn compared_notes(was: [Printed], now: [Printed], last: Int) -> List<Text> {
   notes
 }
 
-fn listing(listed: [Printed]) -> List<Text> {
+fn listing(listed: [Printed], dial: Dial) -> List<Text> {
   if listed.is_empty() {
     ["none"]
   } else {
-    listed.map(visit => "{arrives(visit)} to {clears(visit)}")
+    listed.map(visit => "{arrives(visit, dial)} to {clears(visit, dial)}")
   }
 }
 
-fn change_rows(site: Site, earlier: Scene, storm: Scene) -> List<List<Text>> {
+fn change_rows(site: Site, earlier: Scene, storm: Scene, dial: Dial) -> List<List<Text>> {
   (first, last) = minutes_of(storm)
   (was, now) = (visits_to(site, earlier), visits_to(site, storm))
   (past, has_ended_early) = past_of(was, now, first, last)
   end = min(was.size, max(past + now.size, was.count(visit => visit.arrives < last)))
 
   var notes = List<Text>()
-  if has_ended_early { notes.push("now clear at minute {first}") }
-  notes += compared_notes(was[past..end], now, last)
+  if has_ended_early { notes.push("now clear at {dial.after("minute", first)}") }
+  notes += compared_notes(was[past..end], now, last, dial)
   if end < was.size {
-    notes.push("the track ends too soon to show the visit at {was[end].arrives}")
+    notes.push("the track ends too soon to show the visit at {dial.time(was[end].arrives)}")
   }
 
   is_warned = now.any(visit => visit.is_there_at_end)
     or notes.any(note => note.contains("too soon to show") or note.contains("now not reached"))
   if was.last() is some(visit) and visit.clears > last and not is_warned {
-    notes.push("the track ends too soon to rule out a visit after {last}")
+    notes.push("the track ends too soon to rule out a visit after {dial.time(last)}")
   }
 
   if notes.is_empty() { return [] }
@@ -167,19 +193,25 @@ fn change_rows(site: Site, earlier: Scene, storm: Scene) -> List<List<Text>> {
   var rows = List.filled(max(notes.size, max(was.size, now.size)), blank)
   rows[0][0] = site.kind
   rows[0][1] = site.name
-  for at, times in listing(was) {
+  for at, times in listing(was, dial) {
     rows[at][2] = if at < past { "{times} (past)" } else { times }
   }
 
-  for at, times in listing(now) { rows[at][3] = times }
+  for at, times in listing(now, dial) { rows[at][3] = times }
   for at, note in notes { rows[at][4] = note }
   rows
 }
 
-pub fn expected_changes(sites: [Site], earlier: Scene, storm: Scene) -> Text {
+pub fn expected_changes(
+  sites: [Site],
+  earlier: Scene,
+  storm: Scene,
+  clock: WallClock? = none,
+) -> Text {
   (first, last) = minutes_of(earlier)
-  since = "from the previous forecast (minutes {first} to {last})\n"
-  var rows = sites.flat_map(site => change_rows(site, earlier, storm))
+  dial = Dial { clock, first: minutes_of(storm).0 }
+  since = "from the previous forecast ({dial.after("minutes", first)} to {dial.time(last)})\n"
+  var rows = sites.flat_map(site => change_rows(site, earlier, storm, dial))
   if rows.is_empty() { return "No changes {since}" }
   rows.insert(0, ["Kind", "Place", "Was", "Now", "Change"])
   "Changes {since}{lined_up(rows, 0)}"

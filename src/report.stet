@@ -1,6 +1,7 @@
 // What the command prints.
 import unicode
 import ./changes { Change, Shift, changes, past_count }
+import ./clock { ClockTime, Zone }
 import ./forecast { Forecast }
 import ./places { Place }
 import ./spans { Span }
@@ -9,17 +10,54 @@ import ./visits { Visit, are_in_order, is_timetable, visits }
 // A line of the timetable: the `number`th of a place's `count` visits.
 data Row { place: read Place, visit: Visit, number: Int, count: Int }
 
+// How a report writes its times. `first_day` is the heading's first date.
+type Notation = bare | clock(zone: Zone, first_day: Int)
+
+fn Notation.of(forecast: Forecast) -> Notation {
+  zone = forecast.zone else return :bare
+  :clock(zone, ClockTime { minute: forecast.minutes().first, zone }.day())
+}
+
+fn Notation.time(self, minute: Int) -> Text {
+  match self {
+    :bare => "{minute}"
+    :clock(zone, first_day) => ClockTime { minute, zone }.text_from(first_day)
+  }
+}
+
+// These two put "minute" or "minutes" before bare numbers.
+fn Notation.named_time(self, minute: Int) -> Text {
+  if self is :bare { "minute {minute}" } else { @time(minute) }
+}
+
+fn Notation.named_span(self, minutes: Span) -> Text {
+  times = "{@time(minutes.first)} to {@time(minutes.last)}"
+  if self is :bare { "minutes {times}" } else { times }
+}
+
+// The whole report is in `forecast`'s zone, or in bare minutes if it has none.
 pub fn report(places: [Place], forecast: Forecast, previous: Forecast?) -> Text {
-  minutes = forecast.minutes()
+  (minutes, notation) = (forecast.minutes(), Notation.of(forecast))
   found = places.map(place => visits(forecast, place))
   sections = [
-    "Forecast for minutes {minutes.first} to {minutes.last}\n",
-    timetable(places, found),
-    not_reached(places, found, minutes.last),
-    if previous is some(earlier) { comparison(places, found, minutes, earlier) } else { "" },
+    heading(minutes, notation),
+    timetable(places, found, notation),
+    not_reached(places, found, minutes.last, notation),
+    if previous is some(earlier) {
+      comparison(places, found, minutes, earlier, notation)
+    } else {
+      ""
+    },
   ]
 
   sections.filter(section => not section.is_empty()).join("\n")
+}
+
+fn heading(minutes: Span, notation: Notation) -> Text {
+  :clock(zone, _) = notation else return "Forecast for {notation.named_span(minutes)}\n"
+  first = ClockTime { minute: minutes.first, zone }
+  last = ClockTime { minute: minutes.last, zone }
+  "Forecast for {first.dated_text()} to {last.dated_text()} {zone.text()}\n"
 }
 
 spec fn Row.is_for(self, place: Place, listed: [Visit], index: Int) -> Bool {
@@ -57,15 +95,15 @@ fn rows_by_arrival(places: [Place], found: [List<Visit>]) -> List<Row> {
   rows
 }
 
-fn timetable(places: [Place], found: [List<Visit>]) -> Text {
+fn timetable(places: [Place], found: [List<Visit>], notation: Notation) -> Text {
   rows = rows_by_arrival(places, found)
   if rows.is_empty() { return "" }
 
   var cells: List<List<Text>> = [["Arrives", "Clears", "Kind", "Place", "Visit"]]
   for row in rows {
     cells.push([
-      arrival_text(row.visit),
-      clearing_text(row.visit),
+      arrival_text(row.visit, notation),
+      clearing_text(row.visit, notation),
       row.place.kind.name,
       row.place.name,
       "{row.number} of {row.count}",
@@ -75,33 +113,49 @@ fn timetable(places: [Place], found: [List<Visit>]) -> Text {
   unicode.format_table(cells, [:right, :right]) + legend(rows.map(row => row.visit))
 }
 
-fn not_reached(places: [Place], found: [List<Visit>], last_minute: Int) -> Text {
+fn not_reached(
+  places: [Place],
+  found: [List<Visit>],
+  last_minute: Int,
+  notation: Notation,
+) -> Text {
   var cells = List<List<Text>>()
   for at, place in places {
     if found[at].is_empty() { cells.push([place.kind.name, place.name]) }
   }
 
   if cells.is_empty() { return "" }
-  "Not reached by minute {last_minute}\n{unicode.format_table(cells, [])}"
+  "Not reached by {notation.named_time(last_minute)}\n{unicode.format_table(cells, [])}"
 }
 
-fn comparison(places: [Place], found: [List<Visit>], minutes: Span, previous: Forecast) -> Text {
+fn comparison(
+  places: [Place],
+  found: [List<Visit>],
+  minutes: Span,
+  previous: Forecast,
+  notation: Notation,
+) -> Text {
   proved require every now in found { is_timetable(now, minutes) }
 
   var cells = List<List<Text>>()
   for at, place in places {
-    cells.append(change_rows(place, visits(previous, place), found[at], minutes))
+    cells.append(change_rows(place, visits(previous, place), found[at], minutes, notation))
   }
 
-  earlier = previous.minutes()
-  since = "from the previous forecast (minutes {earlier.first} to {earlier.last})"
+  since = "from the previous forecast ({notation.named_span(previous.minutes())})"
   if cells.is_empty() { return "No changes {since}\n" }
   cells.insert(0, ["Kind", "Place", "Was", "Now", "Change"])
   "Changes {since}\n{unicode.format_table(cells, [])}"
 }
 
 // Lists a place's old visits, new visits and changes side by side, if it has any changes.
-fn change_rows(place: Place, was: [Visit], now: [Visit], minutes: Span) -> List<List<Text>> {
+fn change_rows(
+  place: Place,
+  was: [Visit],
+  now: [Visit],
+  minutes: Span,
+  notation: Notation,
+) -> List<List<Text>> {
   proved require are_in_order(was) and is_timetable(now, minutes)
 
   // A place is listed just when it has a change.
@@ -111,22 +165,24 @@ fn change_rows(place: Place, was: [Visit], now: [Visit], minutes: Span) -> List<
   claim result.is_empty() or every at, visit in was {
     at < result.size
       and result[at].size == 5
-      and result[at][2] == visit_text(visit, at < past_count(was, now, minutes))
+      and result[at][2] == visit_text(visit, at < past_count(was, now, minutes), notation)
   }
 
   // Each change is shown too, in order, even if there are more changes than visits.
   claim every at, change in changes(was, now, minutes) {
-    at < result.size and result[at].size == 5 and result[at][4] == change_text(change, minutes)
+    at < result.size
+      and result[at].size == 5
+      and result[at][4] == change_text(change, minutes, notation)
   }
 
-  notes = changes(was, now, minutes).map(change => change_text(change, minutes))
+  notes = changes(was, now, minutes).map(change => change_text(change, minutes, notation))
   if notes.is_empty() { return [] }
 
   columns: List<List<Text>> = [
     [place.kind.name],
     [place.name],
-    visit_texts(was, past_count(was, now, minutes)),
-    visit_texts(now, 0),
+    visit_texts(was, past_count(was, now, minutes), notation),
+    visit_texts(now, 0, notation),
     notes,
   ]
   height = max(notes.size, max(was.size, now.size))
@@ -137,29 +193,30 @@ fn change_rows(place: Place, was: [Visit], now: [Visit], minutes: Span) -> List<
   }))
 }
 
-fn visit_texts(shown: [Visit], past: Int) -> List<Text> {
+fn visit_texts(shown: [Visit], past: Int, notation: Notation) -> List<Text> {
   if shown.is_empty() { return ["none"] }
-  List.filled_by(shown.size, at => visit_text(shown[at], at < past))
+  List.filled_by(shown.size, at => visit_text(shown[at], at < past, notation))
 }
 
-fn visit_text(visit: Visit, is_past: Bool) -> Text {
+fn visit_text(visit: Visit, is_past: Bool, notation: Notation) -> Text {
   claim result.ends_with(" (past)") == is_past
 
-  times = "{arrival_text(visit)} to {clearing_text(visit)}"
+  times = "{arrival_text(visit, notation)} to {clearing_text(visit, notation)}"
   if is_past { "{times} (past)" } else { times }
 }
 
-fn change_text(change: Change, minutes: Span) -> Text {
+fn change_text(change: Change, minutes: Span, notation: Notation) -> Text {
   match change {
     :added => "newly in the path"
-    :dropped => "now not reached by minute {minutes.last}"
-    :now_clear => "now clear at minute {minutes.first}"
+    :dropped => "now not reached by {notation.named_time(minutes.last)}"
+    :now_clear => "now clear at {notation.named_time(minutes.first)}"
     :arrival(shift) => shift_text(shift, "arrives", "arrival")
     :clearing(shift) => shift_text(shift, "clears", "clearing")
     :visit_count(was, now) => "{now.with_noun("visit", "visits")} instead of {was}"
     :breaks_moved => "the breaks between visits have moved"
-    :beyond_track(minute) => "the track ends too soon to show the visit at {minute}"
-    :not_ruled_out => "the track ends too soon to rule out a visit after {minutes.last}"
+    :beyond_track(minute) => "the track ends too soon to show the visit at {notation.time(minute)}"
+    :not_ruled_out =>
+      "the track ends too soon to rule out a visit after {notation.time(minutes.last)}"
   }
 }
 
@@ -176,12 +233,14 @@ fn moved_text(moved: i128) -> Text {
   if moved < 0 { "{-moved} min earlier" } else { "{moved} min later" }
 }
 
-fn arrival_text(visit: Visit) -> Text {
-  if visit.arrives.is_open { "<={visit.arrives.minute}" } else { "{visit.arrives.minute}" }
+fn arrival_text(visit: Visit, notation: Notation) -> Text {
+  time = notation.time(visit.arrives.minute)
+  if visit.arrives.is_open { "<={time}" } else { time }
 }
 
-fn clearing_text(visit: Visit) -> Text {
-  if visit.clears.is_open { ">={visit.clears.minute}" } else { "{visit.clears.minute}" }
+fn clearing_text(visit: Visit, notation: Notation) -> Text {
+  time = notation.time(visit.clears.minute)
+  if visit.clears.is_open { ">={time}" } else { time }
 }
 
 fn legend(shown: [Visit]) -> Text {

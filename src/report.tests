@@ -1,8 +1,9 @@
 import random
 import ./input { read_forecast, read_places }
 import ./model { Scene }
+import ./model_clock { WallClock }
 import ./model_report { Site, expected_changes, expected_timetable }
-import ./scenes { forecast_lines, place_lines, random_scene, random_sites }
+import ./scenes { forecast_lines, place_lines, random_clock, random_scene, random_sites }
 
 fn places_of(sites: [Site]) -> List<Place> { read_places(place_lines(sites).join("\n")) }
 
@@ -30,6 +31,23 @@ test "the printed changes are the model's, to the letter" (seed: u64) {
     earlier = random_earlier(edit rng, storm)
     expect report(places_of(sites), forecast_of(storm), forecast_of(earlier))
       == "{expected_timetable(sites, storm)}\n{expected_changes(sites, earlier, storm)}"
+  }
+}
+
+fn forecast_on(clock: WallClock, storm: Scene) -> Forecast {
+  track = storm.track.map(((minute, x, y)) => (clock.zero + minute, x, y))
+  Forecast { ..forecast_of(Scene { ..storm, track }), zone: Zone { ahead: clock.ahead } }
+}
+
+test "a report in clock times is the model's for the same bare minutes, to the letter" (seed: u64) {
+  var rng = random.new(seed)
+  for _ in 0..3 {
+    (sites, storm, clock) = (random_sites(edit rng), random_scene(edit rng), random_clock(edit rng))
+    earlier = random_earlier(edit rng, storm)
+    expect report(places_of(sites), forecast_on(clock, storm), forecast_on(clock, earlier))
+      == expected_timetable(sites, storm, clock)
+        + "\n"
+        + expected_changes(sites, earlier, storm, clock)
   }
 }
 

@@ -1,6 +1,7 @@
 // Random small scenes. The grid is tight, so grazes, parallel edges and stalls are common.
 import random
 import ./model { Scene, is_simple }
+import ./model_clock { WallClock, first_of_month }
 import ./model_report { Site }
 
 pub fn random_point(edit rng: random.Rng, size: Int) -> (Int, Int) {
@@ -64,6 +65,18 @@ pub fn random_sites(edit rng: random.Rng) -> List<Site> {
     points = List.filled_by([1, 1, 2, 4][rng.below(4)], _ => random_point(edit rng, 5))
     Site { kind: if points.size == 1 { "town" } else { "road" }, name: names[at], points }
   })
+}
+
+pub fn random_ahead(edit rng: random.Rng) -> Int {
+  [0, -720, 840, -30, rng.below(1561) - 720, rng.below(1561) - 720][rng.below(6)]
+}
+
+// Puts a scene's minute 0 near the midnight that begins a month, often after a February or a year.
+pub fn random_clock(edit rng: random.Rng) -> WallClock {
+  year = [1901, 1970, 2000, 2028, 2100, 2999, 1901 + rng.below(1099)][rng.below(7)]
+  month = [1, 3, 1 + rng.below(12)][rng.below(3)]
+  ahead = random_ahead(edit rng)
+  WallClock { zero: 1440 * first_of_month(year, month) - ahead + rng.below(90) - 50, ahead }
 }
 
 fn points_text(points: [(Int, Int)]) -> Text { points.map(((x, y)) => "{x},{y}").join(" ") }
