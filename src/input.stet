@@ -1,5 +1,6 @@
 // Reads the files of places and forecasts. Each line has the form `keyword label: x,y x,y ...`.
 import unicode
+import ./clock { ClockTime, Fault, Zone, parse_time_of_day }
 import ./forecast { Forecast, TrackPoint }
 import ./outline { Flaw, Outline }
 import ./places { Kind, Place }
@@ -11,6 +12,13 @@ pub data Mistake { line: Int?, message: Text }
 data Entry { line: Int, keyword: Text, label: Text, points: List<Point> }
 
 fn Entry.mistake(self, message: Str) -> Mistake { Mistake { line: @line, message } }
+
+fn Entry.expected(self, what: Str) -> Mistake {
+  @mistake("expected {what}, but found \"{@label}\"")
+}
+
+// A track point's time. It has no zone if it's in bare minutes.
+data When { written: Text, minute: Int, zone: Zone? }
 
 spec fn says_something(line: Str) -> Bool { line.trim().size > 0 and line.trim()[0] != '#' }
 
@@ -79,7 +87,7 @@ pub fn read_forecast(text: Str) -> Forecast {
   // Each line that isn't blank or a comment is a track point, apart from one for the outline.
   claim if succeeds { result.track.size + 1 == entry_count(text) }
 
-  var drawn: Outline? = none, track = List<TrackPoint>()
+  var drawn: Outline? = none, track = List<TrackPoint>(), before: When? = none, zone: Zone? = none
   for done, entry in read_entries(text) {
     invariant track.size == if drawn is none { done } else { done - 1 }
 
@@ -87,7 +95,10 @@ pub fn read_forecast(text: Str) -> Forecast {
       if drawn is not none { fail entry.mistake("a forecast has only one outline") }
       drawn = Outline(entry.points) catch flaw { fail entry.mistake(describe_flaw(flaw)) }
     } else if entry.keyword == "at" {
-      track.push(read_track_point(entry, track.last()?.minute))
+      when = read_when(entry, before)
+      if track.is_empty() { zone = when.zone }
+      track.push(read_track_point(entry, when))
+      before = when
     } else {
       fail entry.mistake(`expected "outline:" or "at MINUTE:"`)
     }
@@ -98,17 +109,51 @@ pub fn read_forecast(text: Str) -> Forecast {
     fail Mistake { line: none, message: `a track needs at least two "at" lines` }
   }
 
-  Forecast { outline, track }
+  Forecast { outline, track, zone }
 }
 
-fn read_track_point(entry: Entry, minute_before: Int?) -> TrackPoint {
-  minute = read_number(entry.label, entry.line)
-  if minute_before is some(before) and minute <= before {
-    fail entry.mistake("minute {minute} isn't later than minute {before}")
+fn read_when(entry: Entry, before: When?) -> When {
+  if entry.label.has(':') { return read_clock_time(entry, before) }
+  if before is some(last) and last.zone is not none {
+    fail entry.expected("a clock time, as the track's first point has")
   }
 
-  [position] = entry.points else fail entry.mistake("a minute needs exactly one position")
-  TrackPoint { minute, position }
+  minute = read_number(entry.label, entry.line)
+  if before is some(last) and minute <= last.minute {
+    fail entry.mistake("minute {minute} isn't later than minute {last.minute}")
+  }
+
+  When { written: entry.label, minute, zone: none }
+}
+
+fn read_clock_time(entry: Entry, before: When?) -> When {
+  last = before else return read_full_time(entry)
+  zone = last.zone else fail entry.expected("bare minutes, as the track's first point has")
+  if entry.label.words().count() > 1 {
+    when = read_full_time(entry)
+    if when.minute <= last.minute {
+      fail entry.mistake("{entry.label} isn't later than {last.written}")
+    }
+
+    return when
+  }
+
+  time_of_day = parse_time_of_day(entry.label) else fail entry.expected(Fault.time.expected)
+  next = ClockTime { minute: last.minute, zone }.next(time_of_day) else fail entry.mistake(
+    "{entry.label} has to be later than {last.written} by less than 12 hours, or have a date and a zone"
+  )
+  When { written: entry.label, minute: next.minute, zone }
+}
+
+fn read_full_time(entry: Entry) -> When {
+  time = ClockTime.parse(entry.label) catch fault { fail entry.expected(fault.expected) }
+  When { written: entry.label, minute: time.minute, zone: time.zone }
+}
+
+fn read_track_point(entry: Entry, when: When) -> TrackPoint {
+  noun = if when.zone is none { "minute" } else { "time" }
+  [position] = entry.points else fail entry.mistake("a {noun} needs exactly one position")
+  TrackPoint { minute: when.minute, position }
 }
 
 fn describe_flaw(flaw: Flaw) -> Text {
@@ -138,7 +183,7 @@ fn read_entries(text: Str) -> List<Entry> {
 
     if content.is_empty() or content.starts_with("#") { continue }
 
-    (heading, some(body)) = content.cut(':')
+    (heading, some(body)) = cut_heading(content)
       else fail Mistake { line, message: "expected a colon before the points" }
     keyword = heading.words().first() else ""
     entries.push(Entry {
@@ -150,6 +195,15 @@ fn read_entries(text: Str) -> List<Entry> {
   }
 
   entries
+}
+
+// Splits a line at the colon before its points. A clock time has colons of its own, so a track
+// point's is its last, unless that's still in the time, as in `at 14:30 5,5`.
+fn cut_heading(line: Str) -> (Str, Str?) {
+  if line.words().first() != "at" { return line.cut(':') }
+  (heading, some(body)) = line.cut_last(':') else return (line, none)
+  around = "{heading.last_bytes(2)}:{body.first_bytes(3).trim_end()}"
+  if parse_time_of_day(around) is none { (heading, body) } else { (line, none) }
 }
 
 // These are the characters, besides LF, at which Unicode ends a line.

@@ -1,7 +1,9 @@
 import random
 import ./model_files { Reading, other_breaks }
 import ./model_report { Site }
-import ./scenes { forecast_lines, place_lines, random_scene, random_sites }
+import ./scenes {
+  clock_lines, forecast_lines, place_lines, random_clock, random_scene, random_sites,
+}
 import ./visits { visits }
 
 fn report(mistake: Mistake) -> Text {
@@ -102,6 +104,40 @@ test "mistakes in a forecast" {
     == "1: the outline runs into itself: the edge from 0,0 to 4,4 meets the edge from 4,0 to 0,4"
 }
 
+const half_past_two = "at 2027-06-14 14:30 UTC-05:00: 0,0\n"
+
+test "mistakes in clock times are given as they were written" {
+  expect forecast_error("at 14:30: 0,0")
+    == `1: expected a date, a time and a zone, such as 2027-06-14 23:30 UTC-05:00, but found "14:30"`
+  expect forecast_error("at 2027-02-29 14:30 UTC: 0,0")
+    == `1: expected a real date from 1900-01-01 to 2999-12-31, but found "2027-02-29 14:30 UTC"`
+  expect forecast_error("at 2027-06-14 14:30 CDT: 0,0")
+    == "1: expected UTC, UTC+HH:MM or UTC-HH:MM, from UTC-12:00 to UTC+14:00, "
+      + `but found "2027-06-14 14:30 CDT"`
+  expect forecast_error("{half_past_two}at 24:00: 0,0")
+    == `2: expected a time from 00:00 to 23:59, but found "24:00"`
+  expect forecast_error("{half_past_two}at 15:00: 0,0\nat 2027-06-14 20:00 UTC+00:00: 0,0")
+    == "3: 2027-06-14 20:00 UTC+00:00 isn't later than 15:00"
+  expect forecast_error("{half_past_two}at 15:00: 0,0\nat 14:50: 0,0")
+    == "3: 14:50 has to be later than 15:00 by less than 12 hours, or have a date and a zone"
+  expect forecast_error("{half_past_two}at 15:00:") == "2: a time needs exactly one position"
+}
+
+test "a colon in a clock time isn't taken for the one before the position" {
+  time = each("15:00", "2027-06-14 21:00 UTC", "2027-06-14 15:00 UTC-05:00")
+  expect forecast_error("{half_past_two}at {time} 15,10") == "2: expected a colon before the points"
+  expect forecast_error("{triangle}{half_past_two}at {time}:15,10") == "accepted"
+  expect forecast_read("{triangle}at 0:0,5\nat 14:30,5").track == [(0, 0, 5), (14, 30, 5)]
+}
+
+test "a mixed track is refused at its first point of the other kind" {
+  expect forecast_error("{half_past_two}at 15:00: 0,0\nat 15:30,5\nat 99: 0,0")
+    == `3: expected a clock time, as the track's first point has, but found "15"`
+  time = each("15:00", "2027-06-14 21:00 UTC")
+  expect forecast_error("at 0: 0,0\nat 5: 0,0\nat {time}: 0,0\nat 22:00: 0,0")
+    == "3: expected bare minutes, as the track's first point has, but found \"{time}\""
+}
+
 test "a damaged file is refused or solved, and never panics" (position: u8, new_byte: u8?) {
   var damaged = copy "{triangle}at -5: 0,0\nat 30: 17,8\n|town A: 5,4\nroad B: 0,9 9,0 9,9".bytes
   index = Int(position) % damaged.size
@@ -169,6 +205,7 @@ fn forecast_read(text: Str) -> Reading {
   Reading {
     corners: starts(forecast.outline.edges),
     track: forecast.track.map(at => (at.minute, at.position.x, at.position.y)),
+    ahead: forecast.zone?.ahead,
   }
 }
 
@@ -182,6 +219,16 @@ test "every place, corner and track point that's written is read" (seed: u64) {
   lines.insert(rng.below(lines.size + 1), outline)
   expect forecast_read(untidy(edit rng, lines))
     == Reading { corners: storm.corners, track: storm.track }
+}
+
+test "a track's instants are the same, whatever zones it's written in" (seed: u64) {
+  var rng = random.new(seed)
+  (storm, clock) = (random_scene(edit rng), random_clock(edit rng))
+  track = storm.track.map(((minute, x, y)) => (clock.zero + minute, x, y))
+  for _ in 0..5 {
+    expect forecast_read(untidy(edit rng, clock_lines(edit rng, storm, clock)))
+      == Reading { corners: storm.corners, track, ahead: clock.ahead }
+  }
 }
 
 // Each row has some ways to type what a reader sees as one thing, and no two rows look alike.
@@ -277,17 +324,34 @@ test "mistyped places are read as written, or refused at a line that's wrong" (s
   }
 }
 
+fn agrees_with_model(text: Str) -> Bool {
+  model = Reading.of_forecast(text)
+  is_whole = not model.corners.is_empty() and model.track.size >= 2
+  (forecast_read(text) == model and is_whole) catch mistake { is_fair(mistake, model, is_whole) }
+}
+
 test "a mistyped forecast is read as written, or refused at a line that's wrong" (seed: u64) {
   var rng = random.new(seed)
   for _ in 0..30 {
     text = mistyped(edit rng, forecast_lines(random_scene(edit rng)))
-    model = Reading.of_forecast(text)
-    is_whole = not model.corners.is_empty() and model.track.size >= 2
-    agrees = (forecast_read(text) == model and is_whole) catch mistake {
-      is_fair(mistake, model, is_whole)
-    }
+    expect (text, agrees_with_model(text)) == (text, true)
+  }
+}
 
-    expect (text, agrees) == (text, true)
+// One of its track points may be in bare minutes, too.
+fn mistyped_clock_times(edit rng: random.Rng) -> Text {
+  (storm, clock) = (random_scene(edit rng), random_clock(edit rng))
+  var lines = clock_lines(edit rng, storm, clock)
+  odd = rng.below(4 * lines.size)
+  if odd < lines.size { lines[odd] = forecast_lines(storm)[odd] }
+  mistyped(edit rng, lines)
+}
+
+test "mistyped clock times are read as written, or refused at a line that's wrong" (seed: u64) {
+  var rng = random.new(seed)
+  for _ in 0..30 {
+    text = mistyped_clock_times(edit rng)
+    expect (text, agrees_with_model(text)) == (text, true)
   }
 }
 
@@ -301,8 +365,10 @@ test "the mistyped files include some with no wrong line, one and several" {
     300,
     _ => Reading.of_forecast(mistyped(edit rng, forecast_lines(random_scene(edit rng)))),
   )
+  by_clock = List.filled_by(300, _ => Reading.of_forecast(mistyped_clock_times(edit rng)))
   for wrong in 0..=2 {
     expect places.count(model => model.wrong_lines.size == wrong) >= 10
     expect forecasts.count(model => model.wrong_lines.size == wrong) >= 10
+    expect by_clock.count(model => model.wrong_lines.size == wrong) >= 10
   }
 }

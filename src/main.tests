@@ -467,3 +467,78 @@ test "lost output is a failure" with scenarios {
     expect process.wait_for_exit(1m) == 3
   })
 }
+
+fn with_files(towns: Str, latest: Str, earlier: Str, scene: fn()) {
+  files = [("places", towns.bytes), ("latest", latest.bytes), ("earlier", earlier.bytes)]
+  scenarios.run(main, autostart: false, files: files, scene)
+}
+
+test "a track in clock times gives a timetable that runs past midnight" with scenarios {
+  towns = """
+    town Ashby: 4,5
+    town Brook End: 55,5
+    town Carlow: 70,5
+    town Dunmore: 200,5
+    road Route 9: 85,-20 85,30
+    """
+  latest = """
+    outline: 0,0 10,0 10,10 0,10
+    at 2027-06-14 23:30 UTC-05:00: 0,0
+    at 00:10: 80,0
+    """
+  expected = """
+    Forecast for 2027-06-14 23:30 to 2027-06-15 00:10 UTC-05:00
+
+     Arrives      Clears  Kind  Place      Visit
+     <=23:30       23:32  town  Ashby      1 of 1
+       23:52       23:58  town  Brook End  1 of 1
+    00:00+1d    00:05+1d  town  Carlow     1 of 1
+    00:07+1d  >=00:10+1d  road  Route 9    1 of 1
+
+    <= The storm is already there when the track starts.
+    >= The storm is still there when the track ends.
+
+    Not reached by 00:10+1d
+    town  Dunmore
+
+    """
+  with_files(towns, latest, "", () => {
+    expect run_command("places latest") == CommandResult { stdout: expected }
+  })
+}
+
+test "short times can run for days, and 2100 isn't a leap year" with scenarios {
+  towns = """
+    town Ashby: 725,5
+    town Brook End: 1460,5
+    """
+  latest = """
+    outline: 0,0 10,0 10,10 0,10
+    at 2100-02-28 23:50 UTC+00:00: 0,0
+    at 11:49: 719,0
+    at 23:48: 1438,0
+    at 00:30: 1480,0
+    """
+  expected = """
+    Forecast for 2100-02-28 23:50 to 2100-03-02 00:30 UTC
+
+     Arrives    Clears  Kind  Place      Visit
+    11:45+1d  11:55+1d  town  Ashby      1 of 1
+    00:00+2d  00:10+2d  town  Brook End  1 of 1
+
+    """
+  with_files(towns, latest, "", () => {
+    expect run_command("places latest") == CommandResult { stdout: expected }
+  })
+}
+
+const square = "outline: 0,0 10,0 10,10 0,10"
+const by_clock = "{square}\nat 2027-06-14 14:00 UTC: 0,0\nat 14:30: 30,0\n"
+
+test "a short time that's out of order isn't taken for tomorrow" with scenarios {
+  message = "14:20 has to be later than 14:30 by less than 12 hours, or have a date and a zone"
+  with_files(ashby, "{by_clock}at 14:20: 80,0\n", "", () => {
+    expect run_command("places latest")
+      == CommandResult { exit_code: 1, stderr: "stormline: latest:4: {message}\n" }
+  })
+}

@@ -56,3 +56,39 @@ pub fn WallClock.zone(self) -> Text {
   sign = if @ahead < 0 { "-" } else { "+" }
   if @ahead == 0 { "UTC" } else { "UTC{sign}{hours_and_minutes(@ahead.abs())}" }
 }
+
+// The runs of digits in a text that has exactly this form, in which 9 stands for any digit.
+fn numbers_in(text: Str, form: Str) -> List<Int> {
+  if text.bytes.map(byte => if byte.is_digit() { '9' } else { byte }) != form.bytes { return [] }
+  text.split_in(ascii_set("+-:")).filter_map(part => part.to_int())
+}
+
+fn ahead_of(zone: Str) -> Int? {
+  if zone == "UTC" { return 0 }
+  [hours, minutes] = numbers_in(zone.replace("-", "+"), "UTC+99:99") else return none
+  (size, is_behind) = (60 * hours + minutes, zone.has('-'))
+  if minutes > 59 or size > (if is_behind { 720 } else { 840 }) { return none }
+  if is_behind { -size } else { size }
+}
+
+// Gives a full time's minute and zone.
+pub fn full_time(text: Str) -> (Int, Int)? {
+  [date, time, zone] = text.words().list() else return none
+  [year, month, day] = numbers_in(date, "9999-99-99") else return none
+  [hour, minute] = numbers_in(time, "99:99") else return none
+  ahead = try ahead_of(zone)
+  exists = 1900 <= year <= 2999 and 1 <= month <= 12 and 1 <= day <= month_size(year, month)
+  if not exists or hour > 23 or minute > 59 { return none }
+  (1440 * (first_of_month(year, month) + day - 1) + 60 * hour + minute - ahead, ahead)
+}
+
+// Watches the clock for just under 12 hours after minute `before`.
+pub fn short_time(text: Str, before: Int, ahead: Int) -> Int? {
+  [hour, minute] = numbers_in(text, "99:99") else return none
+  for now in before + 1..before + 720 {
+    shown = (now + ahead).floor_mod(1440)
+    if shown / 60 == hour and shown % 60 == minute { return now }
+  }
+
+  none
+}

@@ -2,20 +2,25 @@
 //
 // It reads a line at a time, and goes on past a wrong one, so that it finds every mistake.
 import ./model { is_simple }
+import ./model_clock { full_time, short_time }
 import ./model_report { Site }
 
 pub data Reading {
   sites: List<Site> = [],
   corners: List<(Int, Int)> = [],
   track: List<(Int, Int, Int)> = [],
+  ahead: Int? = none,  // the first track point's zone, if it has one
   wrong_lines: List<Int> = [],
 }
 
 data Line { keyword: Text, label: Text, points: List<(Int, Int)> }
 
 fn split_line(text: Str) -> Line? {
-  [heading, body] = text.split(':').list() else return none
+  var parts = text.split(':').list()
+  body = try parts.pop()
+  heading = parts.join(":")
   keyword = try heading.words().first()
+  if parts.size > 1 and keyword != "at" { return none }
   var points = List<(Int, Int)>()
   for word in body.words() {
     (x, y) = word.cut(',')
@@ -70,10 +75,20 @@ fn Reading.add_outline(edit self, line: Line) -> Bool {
   true
 }
 
-fn Reading.add_track_point(edit self, line: Line) -> Bool {
-  minute = line.label.to_int() else return false
+// The minute and the zone that a label gives, if it's of the same kind as the track's first.
+fn Reading.time_of(self, label: Str, last_ahead: Int?) -> (Int, Int?)? {
+  if @ahead is none and label.to_int() is some(minute) { return (minute, none) }
+  if @ahead is none and not @track.is_empty() { return none }
+  if full_time(label) is some((minute, ahead)) { return (minute, ahead) }
+  (try short_time(label, (try @track.last()).0, try last_ahead), last_ahead)
+}
+
+fn Reading.add_track_point(edit self, line: Line, edit last_ahead: Int?) -> Bool {
+  (minute, ahead) = @time_of(line.label, last_ahead) else return false
   [(x, y)] = line.points else return false
   if line.keyword != "at" or @track.any(point => point.0 >= minute) { return false }
+  if @track.is_empty() { @ahead = ahead }
+  last_ahead = ahead
   @track.push((minute, x, y))
   true
 }
@@ -83,11 +98,12 @@ pub fn Reading.of_places(text: Str) -> Reading {
 }
 
 pub fn Reading.of_forecast(text: Str) -> Reading {
+  var last_ahead: Int? = none
   read_lines(text, (edit reading, line) => {
     if line.keyword == "outline" {
       reading.add_outline(line)
     } else {
-      reading.add_track_point(line)
+      reading.add_track_point(line, edit last_ahead)
     }
   })
 }

@@ -91,3 +91,18 @@ pub fn forecast_lines(storm: Scene) -> List<Text> {
   lines.insert(0, "outline: {points_text(storm.corners)}")
   lines
 }
+
+// The same in clock times, starting in `clock`'s zone. Later points are short, or in any zone.
+pub fn clock_lines(edit rng: random.Rng, storm: Scene, take clock: WallClock) -> List<Text> {
+  var lines: List<Text> = ["outline: {points_text(storm.corners)}"]
+  for at, (minute, x, y) in storm.track {
+    if at > 0 and rng.below(3) > 0 {
+      lines.push("at {clock.short(minute)}: {x},{y}")
+    } else {
+      if at > 0 { clock.ahead = random_ahead(edit rng) }
+      lines.push("at {clock.dated(minute)} {clock.zone()}: {x},{y}")
+    }
+  }
+
+  lines
+}
