@@ -112,6 +112,17 @@ pub fn read_forecast(text: Str) -> Forecast {
   Forecast { outline, track, zone }
 }
 
+// Reads a forecast that's to be compared with `latest`.
+pub fn read_previous(text: Str, latest: Forecast) -> Forecast {
+  previous = read_forecast(text)
+  if (previous.zone is none) == (latest.zone is none) { return previous }
+  entries = read_entries(text)
+  first =
+    entries.first_where(entry => entry.keyword == "at") else panic("a track has a first point")
+  kind = if latest.zone is none { "bare minutes" } else { "a clock time" }
+  fail first.expected("{kind}, as the new forecast has")
+}
+
 fn read_when(entry: Entry, before: When?) -> When {
   if entry.label.has(':') { return read_clock_time(entry, before) }
   if before is some(last) and last.zone is not none {

@@ -2,7 +2,7 @@
 import cli
 import io
 import system
-import ./input { Mistake, decode, read_forecast, read_places }
+import ./input { Mistake, decode, read_forecast, read_places, read_previous }
 import ./report { report }
 
 // Prints when a storm would reach and leave each town and road.
@@ -51,7 +51,7 @@ fn run(options: Options) {
 
   places = load(options.places, read_places)
   forecast = load(options.forecast, read_forecast)
-  previous = options.previous.map(file => load(file, read_forecast))
+  previous = options.previous.map(file => load(file, text => read_previous(text, forecast)))
   io.write_stdout(report(places, forecast, previous)) catch e {
     fail Failure { trouble: :lost_output, message: "the timetable is incomplete: {e.unquoted()}" }
   }

@@ -542,3 +542,89 @@ test "a short time that's out of order isn't taken for tomorrow" with scenarios 
       == CommandResult { exit_code: 1, stderr: "stormline: latest:4: {message}\n" }
   })
 }
+
+test "forecasts from different zones and years are compared by their instants" with scenarios {
+  towns = """
+    town Ashby: 24,5
+    town Brook End: 60,5
+    town Carlow: 70,1
+    """
+  latest = """
+    outline: 26,2 36,2 36,12 26,12
+    at 2028-01-01 00:05 UTC+01:00: 26,2
+    at 01:15: 96,2
+    """
+  earlier = """
+    outline: 0,0 10,0 10,10 0,10
+    at 2027-12-31 22:45 UTC: 0,0
+    at 00:15: 90,0
+    """
+  expected = """
+    Forecast for 2028-01-01 00:05 to 2028-01-01 01:15 UTC+01:00
+
+    Arrives  Clears  Kind  Place      Visit
+      00:29   00:39  town  Brook End  1 of 1
+
+    Not reached by 01:15
+    town  Ashby
+    town  Carlow
+
+    Changes from the previous forecast (23:45-1d to 01:15)
+    Kind  Place      Was                       Now             Change
+    town  Ashby      23:59-1d to 00:09 (past)  none            now clear at 00:05
+    town  Brook End  00:35 to 00:45            00:29 to 00:39  arrives 6 min earlier
+                                                               clears 6 min earlier
+    town  Carlow     00:45 to 00:55            none            now not reached by 01:15
+
+    """
+  with_files(towns, latest, earlier, () => {
+    expect run_command("places latest --previous earlier") == CommandResult { stdout: expected }
+  })
+}
+
+test "a storm hasn't changed because the clocks go back" with scenarios {
+  towns = """
+    town Ashby: 30,5
+    town Brook End: 75,5
+    """
+  latest = """
+    outline: 0,0 10,0 10,10 0,10
+    at 2027-11-07 01:30 UTC-05:00: 0,0
+    at 2027-11-07 01:10 UTC-06:00: 40,0
+    at 02:00: 90,0
+    """
+  earlier = """
+    outline: 0,0 10,0 10,10 0,10
+    at 2027-11-07 06:30 UTC: 0,0
+    at 08:00: 90,0
+    """
+  expected = """
+    Forecast for 2027-11-07 01:30 to 2027-11-07 03:00 UTC-05:00
+
+    Arrives  Clears  Kind  Place      Visit
+      01:50   02:00  town  Ashby      1 of 1
+      02:35   02:45  town  Brook End  1 of 1
+
+    No changes from the previous forecast (01:30 to 03:00)
+
+    """
+  with_files(towns, latest, earlier, () => {
+    expect run_command("places latest --previous earlier") == CommandResult { stdout: expected }
+  })
+}
+
+test "a previous forecast of the other kind is refused at its first track point" with scenarios {
+  with_files(ashby, by_clock, "# The last one.\n{square}\nat 0: 0,0\nat 30: 30,0\n", () => {
+    expect run_command("places latest --previous earlier") == CommandResult {
+      exit_code: 1,
+      stderr: "stormline: earlier:3: expected a clock time, as the new forecast has, "
+        + "but found \"0\"\n",
+    }
+
+    expect run_command("places earlier --previous latest") == CommandResult {
+      exit_code: 1,
+      stderr: "stormline: latest:2: expected bare minutes, as the new forecast has, "
+        + "but found \"2027-06-14 14:00 UTC\"\n",
+    }
+  })
+}
