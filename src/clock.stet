@@ -11,6 +11,27 @@ pub type Ahead = Int where -12 * 60 <= it <= 14 * 60
 
 pub data Zone { ahead: Ahead }
 
+pub Zone is Shown, FromText {
+  misfit = "has to be {zone_forms}"
+
+  fn text(self) -> Text {
+    if @ahead == 0 { return "UTC" }
+    if @ahead < 0 { "UTC-{time_of_day_text(-@ahead)}" } else { "UTC+{time_of_day_text(@ahead)}" }
+  }
+
+  fn read(text: Str) -> Zone? {
+    offset = try text.strip_prefix("UTC")
+    if offset.is_empty() { return Zone { ahead: 0 } }
+    ahead = if offset.strip_prefix("-") is some(behind) {
+      -(try parse_time_of_day(behind))
+    } else {
+      try parse_time_of_day(try offset.strip_prefix("+"))
+    }
+
+    Zone { ahead: try Ahead.of(ahead) }
+  }
+}
+
 // An instant, in minutes since 1970-01-01 00:00 UTC, and the zone that it's told in.
 pub data ClockTime { minute: Int, zone: Zone }
 
@@ -28,18 +49,6 @@ pub fn parse_time_of_day(text: Str) -> Int? {
   hours = try text.bytes[..2].parse_digits(10)
   minutes = try text.bytes[3..].parse_digits(10)
   if hours < 24 and minutes < 60 { 60 * hours + minutes } else { none }
-}
-
-pub fn Zone.read(text: Str) -> Zone? {
-  offset = try text.strip_prefix("UTC")
-  if offset.is_empty() { return Zone { ahead: 0 } }
-  ahead = if offset.strip_prefix("-") is some(behind) {
-    -(try parse_time_of_day(behind))
-  } else {
-    try parse_time_of_day(try offset.strip_prefix("+"))
-  }
-
-  Zone { ahead: try Ahead.of(ahead) }
 }
 
 // Reads a full time, such as 2027-06-14 23:30 UTC-05:00.
@@ -70,11 +79,6 @@ fn time_of_day_text(minutes: Int) -> Text {
   require 0 <= minutes < day_minutes
 
   "{(minutes / 60).zero_pad(2)}:{(minutes % 60).zero_pad(2)}"
-}
-
-pub fn Zone.text(self) -> Text {
-  if @ahead == 0 { return "UTC" }
-  if @ahead < 0 { "UTC-{time_of_day_text(-@ahead)}" } else { "UTC+{time_of_day_text(@ahead)}" }
 }
 
 // Enough short times take a track past 9999, where Date stops. The calendar repeats every 400

@@ -1,6 +1,9 @@
 // These tests run the real main on a simulated machine.
 import random
 import server/scenarios { CommandResult, run_command, start_command, write_file }
+import ./model_clock { WallClock }
+import ./model_report { expected_changes, expected_timetable }
+import ./scenes { clock_lines, random_ahead, random_clock, random_scene, random_sites }
 
 const places = """
   town Far: 100,5
@@ -625,6 +628,102 @@ test "a previous forecast of the other kind is refused at its first track point"
       exit_code: 1,
       stderr: "stormline: latest:2: expected bare minutes, as the new forecast has, "
         + "but found \"2027-06-14 14:00 UTC\"\n",
+    }
+  })
+}
+
+test "--zone gives the whole report in that zone" with scenarios {
+  towns = """
+    town Carlow: 61,5
+    town Dunmore: 95,5
+    """
+  latest = """
+    outline: 30,0 40,0 40,10 30,10
+    at 2028-03-01 03:15 UTC: 30,0
+    at 04:00: 75,0
+    """
+  earlier = """
+    outline: 0,0 10,0 10,10 0,10
+    at 2028-03-01 03:00 UTC: 0,0
+    at 04:30: 90,0
+    """
+  expected = """
+    Forecast for 2028-02-29 23:45 to 2028-03-01 00:30 UTC-03:30
+
+     Arrives    Clears  Kind  Place   Visit
+    00:06+1d  00:16+1d  town  Carlow  1 of 1
+
+    Not reached by 00:30+1d
+    town  Dunmore
+
+    Changes from the previous forecast (23:30 to 01:00+1d)
+    Kind  Place    Was                     Now                   Change
+    town  Carlow   00:21+1d to 00:31+1d    00:06+1d to 00:16+1d  arrives 15 min earlier
+                                                                 clears 15 min earlier
+                                                                 the track ends too soon to rule out a visit after 00:30+1d
+    town  Dunmore  00:55+1d to >=01:00+1d  none                  the track ends too soon to show the visit at 00:55+1d
+
+    """
+  with_files(towns, latest, earlier, () => {
+    expect run_command("places latest --previous earlier --zone UTC-03:30")
+      == CommandResult { stdout: expected }
+  })
+}
+
+test "the zones that are written or printed in never change the instants" (seed: u64)
+    with scenarios {
+  var rng = random.new(seed)
+  (sites, storm, before) = (random_sites(edit rng), random_scene(edit rng), random_scene(edit rng))
+  shown = random_clock(edit rng)
+  own = WallClock { ..shown, ahead: random_ahead(edit rng) }
+  other = WallClock { ..shown, ahead: random_ahead(edit rng) }
+  latest = clock_lines(edit rng, storm, own).join("\n")
+  earlier = clock_lines(edit rng, before, other).join("\n")
+  runs: List<(Text, WallClock)> = [("", own), (" --zone {shown.zone()}", shown)]
+  with_files(scenes.place_lines(sites).join("\n"), latest, earlier, () => {
+    for (option, clock) in runs {
+      timetable = expected_timetable(sites, storm, clock)
+      expect run_command("places latest -p earlier{option}")
+        == CommandResult { stdout: "{timetable}\n{expected_changes(sites, before, storm, clock)}" }
+    }
+  })
+}
+
+test "--zone is refused for bare minutes, unless a file has a mistake" with scenarios {
+  with_files(ashby, "{square}\nat 0:0,5\nat 14:30,5\n", by_clock, () => {
+    for previous in ["", " -p latest"] {
+      expect run_command("places latest --zone UTC-05:00{previous}") == CommandResult {
+        exit_code: 2,
+        stderr: "stormline: --zone needs a forecast in clock times\n",
+      }
+    }
+
+    for mistaken in ["latest latest", "places latest -p places", "places latest -p earlier"] {
+      expect run_command(mistaken).exit_code == 1
+      expect run_command("{mistaken} --zone UTC") == run_command(mistaken)
+    }
+  })
+}
+
+test "a ZONE that isn't one is a wrong command line, whatever the files have" with scenarios {
+  zone = each("CDT", "UTC+14:01", "UTC-5", "-05:00", "")
+  with_files(ashby, each(by_clock, "at"), "", () => {
+    refusal = run_command("places latest --zone={zone}")
+    expect (refusal.exit_code, refusal.stdout) == (2, "")
+    expect refusal.stderr.contains("--zone")
+  })
+}
+
+test "the help shows the forms of clock times and zones" with scenarios {
+  with_tool(() => {
+    help = run_command("--help").stdout
+    for form in [
+      "at 2027-06-14 23:30 UTC-05:00: 15,10",
+      "at 00:10: 45,16",
+      "--zone ZONE",
+      "UTC+HH:MM",
+    ] {
+      expect help.contains(form)
     }
   })
 }
