@@ -2,6 +2,7 @@
 //
 // Visits can split, join and vanish, so they aren't matched one by one. What's compared is when the
 // storm first arrives, when it last clears, and the breaks in between, all as they're printed.
+import ./clock { Zone }
 import ./forecast { Forecast }
 import ./places { Place }
 import ./spans { Span }
@@ -170,6 +171,11 @@ pub fn changes(previous: [Visit], current: [Visit], minutes: Span) -> List<Chang
 // A forecast compared with itself has no changes.
 pub proof fn same_forecast_has_no_changes(forecast: Forecast, place: Place) {
   claim changes(visits(forecast, place), visits(forecast, place), forecast.minutes()).is_empty()
+}
+
+// The zone that a forecast is reported in has no effect on a place's visits, and so on its changes.
+pub proof fn zone_changes_no_visit(forecast: Forecast, zone: Zone?, place: Place) {
+  claim visits(Forecast { ..forecast, zone }, place) == visits(forecast, place)
 }
 
 // A track that ends no sooner than the previous one is never too short to rule out a visit.

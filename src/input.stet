@@ -1,6 +1,6 @@
 // Reads the files of places and forecasts. Each line has the form `keyword label: x,y x,y ...`.
 import unicode
-import ./clock { ClockTime, Fault, Zone, parse_time_of_day }
+import ./clock { ClockTime, Fault, Zone, means_instant, means_time_of_day, parse_time_of_day }
 import ./forecast { Forecast, TrackPoint }
 import ./outline { Flaw, Outline }
 import ./places { Kind, Place }
@@ -114,6 +114,9 @@ pub fn read_forecast(text: Str) -> Forecast {
 
 // Reads a forecast that's to be compared with `latest`.
 pub fn read_previous(text: Str, latest: Forecast) -> Forecast {
+  // Clock times are never compared with bare minutes.
+  claim if succeeds { (result.zone is none) == (latest.zone is none) }
+
   previous = read_forecast(text)
   if (previous.zone is none) == (latest.zone is none) { return previous }
   entries = read_entries(text)
@@ -124,6 +127,21 @@ pub fn read_previous(text: Str, latest: Forecast) -> Forecast {
 }
 
 fn read_when(entry: Entry, before: When?) -> When {
+  // A time that's out of order, of the other kind or doesn't exist is refused, with its line.
+  claim if succeeds and before is some(last) {
+    result.minute > last.minute and (result.zone is none) == (last.zone is none)
+  }
+
+  claim if succeeds and result.zone is some(zone) {
+    means_instant(entry.label) == result.minute
+      or (before is some(last)
+        and last.zone == zone
+        and result.minute < last.minute + 720
+        and means_time_of_day(entry.label) == (result.minute + zone.ahead).floor_mod(1440))
+  }
+
+  claim if fails Mistake { line, .. } { line == entry.line }
+
   if entry.label.has(':') { return read_clock_time(entry, before) }
   if before is some(last) and last.zone is not none {
     fail entry.expected("a clock time, as the track's first point has")
