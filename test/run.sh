@@ -39,6 +39,26 @@ sort timetable | cmp - expected
 [ "$(grep -c 'arrives 7 min later$' out)" = 101 ]
 [ "$(grep -c 'clears 7 min later$' out)" = 101 ]
 
+# Rewrites a forecast in clock times, with minute 0 at 23:50 UTC. All but the first are short.
+by_clock() {
+  awk '$1 == "at" {
+    minute = (1430 + $2) % 1440
+    $2 = sprintf(seen++ ? "%02d:%02d:" : "2028-02-20 %02d:%02d UTC:", minute / 60, minute % 60)
+  } 1' "$1"
+}
+
+# In another zone, every time reads back as the same minute, three weeks on and past a leap day.
+by_clock forecast > clock_forecast
+by_clock previous > clock_previous
+TZ=XYZ-9 "$PROGRAM" places clock_forecast --previous clock_previous --zone UTC+05:45 > out
+[ "$(head -n 1 out)" = "Forecast for 2028-02-21 05:35 to 2028-03-13 01:35 UTC+05:45" ]
+awk 'function minute(time, part) {
+  split(time, part, /[:+d]/)
+  return 1440 * part[3] + 60 * part[1] + part[2] - (5 * 60 + 35)
+}
+$6 == "of" { $1 = minute($1); $2 = minute($2); print }' out | cmp - timetable
+[ "$(grep -c 'arrives 7 min later$' out)" = 101 ]
+
 # A mistake in the last file to be read still leaves no timetable.
 echo 'at 0: 0,0' >> previous
 code=0
