@@ -39,6 +39,7 @@
 - The parts of a full time may have any number of spaces or tabs between them, as points may.
 - `UTC` has to be in capitals. `UTC-00:00` is a zone, and is the same as `UTC`.
 - A short time that repeats the time before it would be 24 hours later, so it's refused.
+- If `--zone` is given twice, only the last is read.
 - A previous forecast's own mistakes are reported before that of being the wrong kind.
 - An outline that crosses or touches itself is refused. That's likely to be two corners in the wrong
   order, which would leave towns out without a word.

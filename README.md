@@ -60,6 +60,66 @@ Draw the outline on the map, where the storm is at the first track point. It mov
 does, at a steady speed from each point to the next. Positions and minutes are whole numbers of up
 to 64 bits, on a flat map in any one unit. Blank lines and lines that start with `#` are skipped.
 
+## Clock times
+
+A track's points are either all in bare minutes, as above, or all in clock times.
+
+    at 2027-06-14 23:30 UTC-05:00: 15,10
+    at 00:10: 45,16
+
+- A **full time** has a date, a time and a zone, with spaces between. The first point needs one. Any
+  later point may have one, in any zone, as when the clocks change. It has to be a later instant
+  than the point before.
+- A **short time** is the next such time after the point before, in that point's zone. It has to be
+  less than 12 hours later, so 14:20 after 14:30 is refused, and isn't taken for tomorrow.
+- Dates are real Gregorian dates in the years 1900 to 2999. Times run from 00:00 to 23:59. A zone is
+  `UTC`, `UTC+HH:MM` or `UTC-HH:MM`, from UTC-12:00 to UTC+14:00. All have exactly the digits shown.
+
+The time still needs a colon after it: `at 14:30,5` means minute 14, at position 30,5.
+
+The whole report is in the zone of the new forecast's first point, or the one that `--zone` gives.
+The computer's own clock and zone play no part. Here are the forecasts from above again, with the
+latest written in UTC and the earlier one in local time.
+
+    tmp/main examples/places.txt examples/latest-clock.txt \
+      --previous examples/earlier-clock.txt --zone UTC-05:00
+
+This prints:
+
+    Forecast for 2027-06-14 23:30 to 2027-06-15 00:45 UTC-05:00
+
+     Arrives    Clears  Kind  Place      Visit
+     <=23:30     23:38  town  Ashby      1 of 1
+       23:49     23:52  town  Brook End  1 of 2
+       23:57  00:03+1d  town  Brook End  2 of 2
+    00:08+1d  00:26+1d  town  Carlow     1 of 1
+    00:19+1d  00:40+1d  road  Route 9    1 of 1
+
+    <= The storm is already there when the track starts.
+
+    Not reached by 00:45+1d
+    town  Dunmore
+    town  Eastwick
+
+    Changes from the previous forecast (23:15 to 00:45+1d)
+    Kind  Place      Was                   Now                   Change
+    town  Ashby      23:20 to 23:40        <=23:30 to 23:38      clears 2 min earlier
+    town  Brook End  none                  23:49 to 23:52        newly in the path
+                                           23:57 to 00:03+1d
+    town  Carlow     00:12+1d to 00:31+1d  00:08+1d to 00:26+1d  arrives 4 min earlier
+                                                                 clears 5 min earlier
+    road  Route 9    00:24+1d to 00:45+1d  00:19+1d to 00:40+1d  arrives 5 min earlier
+                                                                 clears 5 min earlier
+
+A time that isn't on the heading's first date is followed by the difference in days, as in
+`00:03+1d` or `23:50-1d`. Midnight is 00:00 of the day that it begins. Visits are rounded, joined,
+ordered and compared by their instants, whatever zone or day each forecast was written in. Where the
+changes below say "minute N", these reports give just the time. Shifts stay in minutes.
+
+Both forecasts have to be of one kind. If they aren't, that's a mistake at the previous forecast's
+first track point. `--zone` with forecasts in bare minutes is a wrong command line, if the files
+have no mistake.
+
 ## Reading the changes
 
 Changes compare printed times. An old visit that's marked **(past)** is taken to have been over when
@@ -160,6 +220,21 @@ The proofs are about runs that finish, and rely on Stet's own libraries.
 - A visit that was due after the new track starts is never past. One that wasn't yet due to clear is
   only past if the place is "now clear".
 
+**Clock times**
+
+src/proofs/clock.stet says what a written or printed time means.
+
+- A full time is read as the instant and zone that it gives, and can be read just when its date,
+  time and zone exist within the limits above.
+- A track point's time is only accepted if it's later than the one before, and of the same kind. A
+  short one is then that time of day, in the same zone, less than 12 hours on. A refusal has the
+  point's line. Finding the time in a line, and carrying it to the next point, are only tested.
+- A previous forecast of the other kind is never accepted.
+- The text of a time, read with a first date and a zone, means exactly the minute that it was made
+  from. So do the heading's dates and times, up to the year 9999, and its zone reads back as itself.
+  That the report uses the right minute, first date and zone for each is only tested.
+- The zone that a forecast is reported in has no effect on a place's visits.
+
 **The rows of the report, and the files**
 
 - Each visit that's found gets one row of the timetable, with its own place, times and number, and
@@ -168,7 +243,7 @@ The proofs are about runs that finish, and rely on Stet's own libraries.
   left out as past. Each of its changes has a row too, in order. The times and the words in those
   rows are only tested, as is gathering the rows.
 - An accepted file yields as many places, or track points and an outline, as it has lines that
-  aren't blank or comments. What's read from each line is only tested.
+  aren't blank or comments. Apart from clock times, what's read from each line is only tested.
 - No timetable is printed if reading any of the files has failed.
 
 ## What's only tested
@@ -182,8 +257,10 @@ Most of these are compared with slow models that use none of the program's code.
   by minute.
 - That each name, point and minute is read as it's written, that every mistake is refused, and that
   a refusal names a line that's wrong. Random untidy and mistyped files are compared with a model.
+- That tracks written in random zones, and printed in another, give the model's report for the same
+  bare minutes. That every right track in clock times is accepted, and when `--zone` is refused.
 - Which line is named when a file isn't UTF-8, on random files with each kind of wrong byte.
 - That no kind of line break hides a line, and that names which look the same count as the same.
 - That an outline is refused just when it touches itself.
 - That nothing panics, on damaged files and on the largest numbers.
-- A large run, with 100,000 visits from an outline of 4,002 corners.
+- A large run, with 100,000 visits from an outline of 4,002 corners, in both kinds of time.
