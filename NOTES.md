@@ -22,8 +22,8 @@
     clearing time isn't known.
 11. I'm never told that the track ends too soon to rule out a visit when the new track ends at or
     after the old one's last minute.
-12. Every printed clock time, read with the heading's first date and zone, is exactly the minute that
-    the same track in bare minutes would give.
+12. Every printed clock time, read with the heading's first date and zone, is exactly the minute
+    that the same track in bare minutes would give.
 13. The zones that I write or print in never change who is reached, at what instant, or what has
     changed.
 14. A date or time that doesn't exist, or is out of order, is refused with its line.
