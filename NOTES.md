@@ -1,8 +1,9 @@
 # Notes
 
 ## Open questions
-- Do the years 1900 to 2999 limit only the dates that are written? They're taken to, so a short time
-  may run on into 3000, and a heading may show 1899 or 3000 in the report's zone.
+- Should `--tolerance` leave out a place that's told "the track ends too soon to rule out a visit"?
+  A town that was 51 to 61, and is 49 to 59 on a track that ends at 60, has moved by only 2 minutes.
+  But rule 10 says that it's always warned, so it's listed in full, and isn't counted as left out.
 
 ## Rules that must always hold
 1. If the storm touches my town or road, however briefly, and even between track points, that moment
@@ -14,6 +15,7 @@
 5. I'm never given a clearing time if the storm is still over me when the track ends.
 6. If my times after the new track's start have changed since the previous forecast, I'm told, and
    in the right direction for the visits that are compared. README.md gives the limits on pairing.
+   The one exception is a place that `--tolerance` leaves out, which is only counted.
 7. A mistake in a file is refused with its line. It never yields part of a timetable.
 8. If I had any visit in the previous forecast, I'm never called "newly in the path".
 9. A forecast compared with itself has no changes.
@@ -27,6 +29,9 @@
 13. The zones that I write or print in never change who is reached, at what instant, or what has
     changed.
 14. A date or time that doesn't exist, or is out of order, is refused with its line.
+15. If any of my compared times has moved by more than the tolerance, I'm told just as I would be
+    without it.
+16. The tolerance alters nothing above the changes.
 
 ## Other rules
 - The outline is drawn on the map, where the storm is at the track's first minute. It isn't a shape
@@ -37,6 +42,8 @@
 - The previous forecast is a second outline and track, which the user names. It's worked out again
   for today's places. In bare minutes, it has to count from the same zero. Nothing is saved.
 - The parts of a full time may have any number of spaces or tabs between them, as points may.
+- The years 1900 to 2999 limit only the dates that are written. A short time may run on into 3000,
+  and a heading may show 1899 or 3000 in the report's zone.
 - `UTC` has to be in capitals. `UTC-00:00` is a zone, and is the same as `UTC`.
 - A short time that repeats the time before it would be 24 hours later, so it's refused.
 - If `--zone` is given twice, only the last is read.
