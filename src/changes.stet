@@ -2,6 +2,7 @@
 //
 // Visits can split, join and vanish, so they aren't matched one by one. What's compared is when the
 // storm first arrives, when it last clears, and the breaks in between, all as they're printed.
+// Only a tolerance pairs them, and only if there are as many as before.
 import ./clock { Zone }
 import ./forecast { Forecast }
 import ./places { Place }
@@ -25,6 +26,9 @@ pub type Change =
   | breaks_moved
   | beyond_track(arrived: Int)  // The new track ends too soon to confirm or rule out a visit.
   | not_ruled_out  // The storm was due after the new track ends, and may still come then.
+
+// How many minutes a place's times may move, either way, for it to be left out of the changes.
+pub type Tolerance = Int where 0 <= it <= 60, "has to be a whole number from 0 to 60"
 
 spec fn is_stormy(listed: [Visit], halves: i128) -> Bool {
   any visit in listed {
@@ -183,6 +187,35 @@ pub proof fn only_a_shorter_track_leaves_doubt(earlier: Forecast, latest: Foreca
   claim if latest.minutes().last >= earlier.minutes().last {
     not changes(visits(earlier, place), visits(latest, place), latest.minutes()).has(:not_ruled_out)
   }
+}
+
+// Whether a place has changes, but such small ones that it isn't listed.
+pub fn is_left_out(
+  previous: [Visit],
+  current: [Visit],
+  minutes: Span,
+  tolerance: Tolerance,
+) -> Bool {
+  proved require are_in_order(previous) and is_timetable(current, minutes)
+
+  found = changes(previous, current, minutes)
+
+  // However little a place has moved, it's still warned that the track ends too soon.
+  if found.is_empty() or found.has(:now_clear) or found.has(:not_ruled_out) { return false }
+
+  ahead = previous[past_count(previous, current, minutes)..]
+  ahead.size == current.size
+    and every at, visit in ahead { is_within(visit, current[at], tolerance) }
+}
+
+// A pair of times that gives no change is always within the tolerance, even if one is open.
+fn is_within(was: Visit, now: Visit, tolerance: Tolerance) -> Bool {
+  is_small(arrival_shift(was.arrives, now.arrives), tolerance)
+    and is_small(clearing_shift(was.clears, now.clears), tolerance)
+}
+
+fn is_small(shift: Shift?, tolerance: Tolerance) -> Bool {
+  shift is none or (shift is some(:by(moved)) and -tolerance <= moved <= tolerance)
 }
 
 // Returns how many of the previous visits are past, and so aren't compared with the new ones.
