@@ -202,17 +202,59 @@ fn change_rows(site: Site, earlier: Scene, storm: Scene, dial: Dial) -> List<Lis
   rows
 }
 
+fn is_near(was: Printed, now: Printed, tolerance: Int) -> Bool {
+  arrives_near = if was.is_there_at_start or now.is_there_at_start {
+    now.is_there_at_start and was.arrives <= now.arrives
+  } else {
+    (now.arrives - was.arrives).abs() <= tolerance
+  }
+
+  clears_near = if was.is_there_at_end or now.is_there_at_end {
+    clearing_range(was) == clearing_range(now)
+  } else {
+    (now.clears - was.clears).abs() <= tolerance
+  }
+
+  arrives_near and clears_near
+}
+
+fn may_be_left_out(site: Site, earlier: Scene, storm: Scene, tolerance: Int) -> Bool {
+  (first, last) = minutes_of(storm)
+  (was, now) = (visits_to(site, earlier), visits_to(site, storm))
+  (past, has_ended_early) = past_of(was, now, first, last)
+  was.size - past == now.size
+    and not has_ended_early
+    and was.all(visit => visit.clears <= last)
+    and every at, visit in now { is_near(was[past + at], visit, tolerance) }
+}
+
 pub fn expected_changes(
   sites: [Site],
   earlier: Scene,
   storm: Scene,
   clock: WallClock? = none,
+  tolerance: Int? = none,
 ) -> Text {
   (first, last) = minutes_of(earlier)
   dial = Dial { clock, first: minutes_of(storm).0 }
   since = "from the previous forecast ({dial.after("minutes", first)} to {dial.time(last)})\n"
-  var rows = sites.flat_map(site => change_rows(site, earlier, storm, dial))
-  if rows.is_empty() { return "No changes {since}" }
+  var rows = List<List<Text>>(), left_out = 0, footer = ""
+  for site in sites {
+    own = change_rows(site, earlier, storm, dial)
+    if own.is_empty() { continue }
+    if tolerance is some(minutes) and may_be_left_out(site, earlier, storm, minutes) {
+      left_out += 1
+      noun = if left_out == 1 { "place" } else { "places" }
+      footer = "Left out: {left_out} {noun} that moved by {minutes} min or less\n"
+    } else {
+      rows += own
+    }
+  }
+
+  if rows.is_empty() {
+    return if left_out == 0 { "No changes {since}" } else { "Changes {since}{footer}" }
+  }
+
   rows.insert(0, ["Kind", "Place", "Was", "Now", "Change"])
-  "Changes {since}{lined_up(rows, 0)}"
+  "Changes {since}{lined_up(rows, 0)}{footer}"
 }

@@ -1,6 +1,6 @@
 // What the command prints.
 import unicode
-import ./changes { Change, Shift, changes, past_count }
+import ./changes { Change, Shift, Tolerance, changes, is_left_out, past_count }
 import ./clock { ClockTime, Zone }
 import ./forecast { Forecast }
 import ./places { Place }
@@ -36,7 +36,12 @@ fn Notation.named_span(self, minutes: Span) -> Text {
 }
 
 // The whole report is in `forecast`'s zone, or in bare minutes if it has none.
-pub fn report(places: [Place], forecast: Forecast, previous: Forecast?) -> Text {
+pub fn report(
+  places: [Place],
+  forecast: Forecast,
+  previous: Forecast?,
+  tolerance: Tolerance? = none,
+) -> Text {
   (minutes, notation) = (forecast.minutes(), Notation.of(forecast))
   found = places.map(place => visits(forecast, place))
   sections = [
@@ -44,7 +49,7 @@ pub fn report(places: [Place], forecast: Forecast, previous: Forecast?) -> Text 
     timetable(places, found, notation),
     not_reached(places, found, minutes.last, notation),
     if previous is some(earlier) {
-      comparison(places, found, minutes, earlier, notation)
+      comparison(places, found, minutes, earlier, tolerance, notation)
     } else {
       ""
     },
@@ -133,19 +138,32 @@ fn comparison(
   found: [List<Visit>],
   minutes: Span,
   previous: Forecast,
+  tolerance: Tolerance?,
   notation: Notation,
 ) -> Text {
   proved require every now in found { is_timetable(now, minutes) }
 
-  var cells = List<List<Text>>()
+  var cells = List<List<Text>>(), left_out = 0
   for at, place in places {
-    cells.append(change_rows(place, visits(previous, place), found[at], minutes, notation))
+    was = visits(previous, place)
+    if tolerance is some(limit) and is_left_out(was, found[at], minutes, limit) {
+      left_out += 1
+    } else {
+      cells.append(change_rows(place, was, found[at], minutes, notation))
+    }
   }
 
   since = "from the previous forecast ({notation.named_span(previous.minutes())})"
-  if cells.is_empty() { return "No changes {since}\n" }
-  cells.insert(0, ["Kind", "Place", "Was", "Now", "Change"])
-  "Changes {since}\n{unicode.format_table(cells, [])}"
+  if cells.is_empty() and left_out == 0 { return "No changes {since}\n" }
+  if not cells.is_empty() { cells.insert(0, ["Kind", "Place", "Was", "Now", "Change"]) }
+  "Changes {since}\n{unicode.format_table(cells, [])}{left_out_line(left_out, tolerance)}"
+}
+
+fn left_out_line(count: Int, tolerance: Tolerance?) -> Text {
+  limit = tolerance else return ""
+  if count == 0 { return "" }
+  noun = if count == 1 { "place" } else { "places" }
+  "Left out: {count} {noun} that moved by {limit} min or less\n"
 }
 
 // Lists a place's old visits, new visits and changes side by side, if it has any changes.

@@ -3,7 +3,9 @@ import ./input { read_forecast, read_places }
 import ./model { Scene }
 import ./model_clock { WallClock }
 import ./model_report { Site, expected_changes, expected_timetable }
-import ./scenes { forecast_lines, place_lines, random_clock, random_scene, random_sites }
+import ./scenes {
+  forecast_lines, nudged, place_lines, random_clock, random_scene, random_sites, random_tolerance,
+}
 
 fn places_of(sites: [Site]) -> List<Place> { read_places(place_lines(sites).join("\n")) }
 
@@ -81,3 +83,32 @@ test "the random comparisons include every kind of change" {
   ]
   expect phrases.filter(phrase => not printed.contains(phrase)) == []
 }
+
+test "a tolerance gives the model's changes, below the same timetable" (seed: u64) {
+  var rng = random.new(seed)
+  for round in 0..3 {
+    (sites, storm) = (random_sites(edit rng), random_scene(edit rng))
+    earlier = if round == 0 { random_earlier(edit rng, storm) } else { nudged(edit rng, storm) }
+    tolerance = random_tolerance(edit rng)
+    expect report(places_of(sites), forecast_of(storm), forecast_of(earlier), tolerance)
+      == expected_timetable(sites, storm)
+        + "\n"
+        + expected_changes(sites, earlier, storm, tolerance: tolerance)
+  }
+}
+
+test "the random tolerances leave out one place, several and all" {
+  var rng = random.new(1), printed = ""
+  for _ in 0..100 {
+    (sites, storm) = (random_sites(edit rng), random_scene(edit rng))
+    (earlier, tolerance) = (nudged(edit rng, storm), random_tolerance(edit rng))
+    printed.add(expected_changes(sites, earlier, storm, tolerance: tolerance))
+  }
+
+  expect printed.contains("1 place that") and printed.contains("2 places that")
+  without_table = printed.count(")\nLeft out")
+  below_table = printed.count("Left out") - without_table
+  expect without_table >= 10 and below_table >= 10
+}
+
+expect left_out_line(1000, 2) == "Left out: 1000 places that moved by 2 min or less\n"

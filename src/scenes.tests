@@ -57,6 +57,20 @@ pub fn random_scene(edit rng: random.Rng) -> Scene {
   }
 }
 
+// The same storm, with each track point up to 4 minutes early or late.
+pub fn nudged(edit rng: random.Rng, storm: Scene) -> Scene {
+  var track = List<(Int, Int, Int)>()
+  for (minute, x, y) in storm.track {
+    moved = minute + rng.below(9) - 4
+    track.push((if track.last() is some(before) { max(moved, before.0 + 1) } else { moved }, x, y))
+  }
+
+  Scene { ..storm, track }
+}
+
+// It's usually about the size of a nudge.
+pub fn random_tolerance(edit rng: random.Rng) -> Int { rng.below([5, 5, 61][rng.below(3)]) }
+
 // Up to six places, whose names aren't in order.
 pub fn random_sites(edit rng: random.Rng) -> List<Site> {
   var names: List<Text> = ["A", "Brook End", "Route #9", "town", "at 5", "1,2"]
