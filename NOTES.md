@@ -47,6 +47,9 @@
 - `UTC` has to be in capitals. `UTC-00:00` is a zone, and is the same as `UTC`.
 - A short time that repeats the time before it would be 24 hours later, so it's refused.
 - If `--zone` is given twice, only the last is read.
+- If `--tolerance` is given twice, both have to be right, and the last is used.
+- MINUTES may have a sign or leading zeros, as a track's minutes may. `+02` is printed as 2.
+- The number of places that are left out is printed without commas.
 - A previous forecast's own mistakes are reported before that of being the wrong kind.
 - An outline that crosses or touches itself is refused. That's likely to be two corners in the wrong
   order, which would leave towns out without a word.

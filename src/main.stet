@@ -2,6 +2,7 @@
 import cli
 import io
 import system
+import ./changes { Tolerance }
 import ./clock { Zone }
 import ./forecast { Forecast }
 import ./input { Mistake, decode, read_forecast, read_places, read_previous }
@@ -17,13 +18,17 @@ data Options {
   forecast: cli.File,   // one line such as "outline: 0,0 9,0 4,7", and lines such as "at 30: 25,5"
   previous: cli.File?,  // also print the changes from this earlier forecast
   zone: Zone?,          // print clock times in this zone: UTC, UTC+HH:MM or UTC-HH:MM
-}
+
+  // with --previous, leave out places that moved by MINUTES or less (0 to 60)
+  tolerances: List<Tolerance>,
+} where tolerances.is_empty() or previous is not none, "--tolerance needs --previous"
 
 Options is cli.Cli {
   places as "PLACES",
   forecast as "FORECAST",
   previous as "-p --previous FORECAST",
-  zone as "--zone ZONE"
+  zone as "--zone ZONE",
+  tolerances as "--tolerance MINUTES"
 }
 
 table Trouble  | exit_code: u8 {
@@ -74,7 +79,8 @@ fn run(options: Options) {
   forecast = load(options.forecast, read_forecast)
   previous = options.previous.map(file => load(file, text => read_previous(text, forecast)))
   latest = with_zone(forecast, options.zone)
-  io.write_stdout(report(places, latest, previous)) catch e {
+  tolerance = options.tolerances.last()  // It's a list so that every one that's given is checked.
+  io.write_stdout(report(places, latest, previous, tolerance)) catch e {
     fail Failure { trouble: :lost_output, message: "the timetable is incomplete: {e.unquoted()}" }
   }
 }
