@@ -189,6 +189,24 @@ pub proof fn only_a_shorter_track_leaves_doubt(earlier: Forecast, latest: Foreca
   }
 }
 
+// Whether both times have moved by `limit` or less. An open one only counts if the storm was due
+// and is here, or if it's still there at the same minute as before.
+spec fn stays_near(was: Visit, now: Visit, limit: Int) -> Bool {
+  arrives_near = if was.arrives.is_open or now.arrives.is_open {
+    now.arrives.is_open and was.arrives.minute <= now.arrives.minute
+  } else {
+    -limit <= now.arrives.minute - was.arrives.minute <= limit
+  }
+
+  clears_near = if was.clears.is_open or now.clears.is_open {
+    was.clears == now.clears
+  } else {
+    -limit <= now.clears.minute - was.clears.minute <= limit
+  }
+
+  arrives_near and clears_near
+}
+
 // Whether a place has changes, but such small ones that it isn't listed.
 pub fn is_left_out(
   previous: [Visit],
@@ -197,6 +215,39 @@ pub fn is_left_out(
   tolerance: Tolerance,
 ) -> Bool {
   proved require are_in_order(previous) and is_timetable(current, minutes)
+
+  // The old visits that aren't past are paired with the new ones, in order.
+  spec gone = past_count(previous, current, minutes)
+  spec told = changes(previous, current, minutes)
+  claim result
+    == (not told.is_empty()
+      and not told.has(:now_clear)
+      and not told.has(:not_ruled_out)
+      and gone + current.size == previous.size
+      and every at, visit in current { stays_near(previous[gone + at], visit, tolerance) })
+
+  // All that's hidden is a small, exact shift or a break that has moved, and never a warning.
+  claim if result {
+    every change in told {
+      match change {
+        :arrival(:by(moved)) | :clearing(:by(moved)) => -tolerance <= moved <= tolerance
+        else => change is :breaks_moved
+      }
+    }
+  }
+
+  // Anyone who's left to rely on the old timetable is safe if they allow for the tolerance.
+  claim if result {
+    every now in current {
+      any was in previous {
+        was.arrives.minute - tolerance <= now.arrives.minute
+          and now.clears.minute <= was.clears.minute + tolerance
+      }
+    }
+  }
+
+  // Nobody is left out who had the storm over them after the new track ends.
+  claim if any visit in previous { visit.clears.minute > minutes.last } { not result }
 
   found = changes(previous, current, minutes)
 

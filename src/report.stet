@@ -42,17 +42,28 @@ pub fn report(
   previous: Forecast?,
   tolerance: Tolerance? = none,
 ) -> Text {
+  // What's above the changes doesn't depend on the previous forecast or the tolerance.
+  claim result.starts_with(
+    above_changes(
+      places,
+      places.map(place => visits(forecast, place)),
+      forecast.minutes(),
+      Notation.of(forecast),
+    )
+  )
+
   (minutes, notation) = (forecast.minutes(), Notation.of(forecast))
   found = places.map(place => visits(forecast, place))
+  above = above_changes(places, found, minutes, notation)
+  earlier = previous else return above
+  above + "\n" + comparison(places, found, minutes, earlier, tolerance, notation)
+}
+
+fn above_changes(places: [Place], found: [List<Visit>], minutes: Span, notation: Notation) -> Text {
   sections = [
     heading(minutes, notation),
     timetable(places, found, notation),
     not_reached(places, found, minutes.last, notation),
-    if previous is some(earlier) {
-      comparison(places, found, minutes, earlier, tolerance, notation)
-    } else {
-      ""
-    },
   ]
 
   sections.filter(section => not section.is_empty()).join("\n")
