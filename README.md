@@ -184,6 +184,34 @@ In the first three, the place also gets one of the warnings above if its last ol
 than N. If that was at N or before, it may get no warning. For example, a town that was 10 to 20,
 and that a slow storm hasn't reached on a track from 11 to 20, is told only "now clear".
 
+## Leaving out small changes
+
+`--tolerance MINUTES` leaves the places that have barely moved out of the changes, and counts them.
+
+    tmp/main examples/places.txt examples/latest.txt --previous examples/earlier.txt --tolerance 5
+
+The timetable is the same as in the first example, and is followed by:
+
+    Changes from the previous forecast (minutes 0 to 90)
+    Kind  Place      Was   Now       Change
+    town  Brook End  none  34 to 37  newly in the path
+                           42 to 48
+    Left out: 3 places that moved by 5 min or less
+
+A place that has changes is left out when all of these are true:
+
+- It has as many new visits as old ones that aren't past, and it isn't "now clear".
+- Taking those visits in order, each printed arrival and clearing is within MINUTES of the old one,
+  either way. Exactly MINUTES is within. If either time of a pair is marked `<=` or `>=`, the pair
+  is within just when it gives no change, as when a storm that was due has arrived.
+- It isn't told that "the track ends too soon to rule out a visit". No tolerance hides that warning.
+
+Other places are listed with all their changes, small ones too. If none remain, the count directly
+follows the heading. "No changes" still means that there are none at all.
+
+MINUTES is a whole number from 0 to 60, with either kind of time. Anything else, or `--tolerance`
+without `--previous`, is a wrong command line, whatever the files hold.
+
 ## What's proved
 
 A *contact* is an instant of the track at which some point of a place is on the storm's edge or
@@ -220,6 +248,16 @@ The proofs are about runs that finish, and rely on Stet's own libraries.
 - A visit that was due after the new track starts is never past. One that wasn't yet due to clear is
   only past if the place is "now clear".
 
+**The tolerance**
+
+- A place is chosen to be left out just when the rule above says, given which of its visits are
+  past. That the report counts those places, and lists the rest as usual, is only tested.
+- Such a place has no changes but exact shifts within the tolerance, and breaks that have moved.
+  Each of its new visits lies within an old one that's widened by the tolerance at both ends.
+- A place with an old clearing after the new track's last minute is never chosen.
+- The heading, the timetable and the places not reached come first, and don't depend on the
+  tolerance.
+
 **Clock times**
 
 src/proofs/clock.stet says what a written or printed time means.
@@ -239,9 +277,9 @@ src/proofs/clock.stet says what a written or printed time means.
 
 - Each visit that's found gets one row of the timetable, with its own place, times and number, and
   the rows are in order of arrival. This stops before the rows are turned into text.
-- A place with changes has a row for each of its old visits, and "(past)" marks just those that were
-  left out as past. Each of its changes has a row too, in order. The times and the words in those
-  rows are only tested, as is gathering the rows.
+- Unless a tolerance leaves it out, a place with changes has a row for each of its old visits, and
+  "(past)" marks just those that were left out as past. Each of its changes has a row too, in order.
+  The times and the words in those rows are only tested, as is gathering the rows.
 - An accepted file yields as many places, or track points and an outline, as it has lines that
   aren't blank or comments. Apart from clock times, what's read from each line is only tested.
 - No timetable is printed if reading any of the files has failed.
@@ -259,8 +297,11 @@ Most of these are compared with slow models that use none of the program's code.
   a refusal names a line that's wrong. Random untidy and mistyped files are compared with a model.
 - That tracks written in random zones, and printed in another, give the model's report for the same
   bare minutes. That every right track in clock times is accepted, and when `--zone` is refused.
+- Whole reports with a tolerance, against the model's in both kinds of time, and when `--tolerance`
+  is refused.
 - Which line is named when a file isn't UTF-8, on random files with each kind of wrong byte.
 - That no kind of line break hides a line, and that names which look the same count as the same.
 - That an outline is refused just when it touches itself.
 - That nothing panics, on damaged files and on the largest numbers.
-- A large run, with 100,000 visits from an outline of 4,002 corners, in both kinds of time.
+- A large run, with 100,000 visits from an outline of 4,002 corners, in both kinds of time. Another
+  has a tolerance, and 100,000 towns.
