@@ -219,9 +219,13 @@ inside it. Inside means that a ray from the point crosses the outline an odd num
 Instants and points may be any fractions. src/cover.stet and src/inside.stet have the definitions.
 The proofs are about runs that finish, and rely on Stet's own libraries.
 
+The proofs cover working out the visits and changes. Most of the work on either side is only tested:
+reading the names, points and minutes from the files, and printing each place with the right times
+and words, such as "earlier" and "later".
+
 **A place's visits**
 
-- The edges, roads and moves are those that the corners, points and track give.
+- The storm's outline, its track and each road join up just the points that were read, in order.
 - Every contact is within one of the place's visits, however brief it is.
 - Each arrival and each clearing is less than a minute from a contact, and is within the track.
 - Visits are in order and don't touch. None runs from one whole minute to the next with no contact
@@ -235,13 +239,14 @@ The proofs are about runs that finish, and rely on Stet's own libraries.
 - A forecast has no changes from itself.
 - If any old visit has a printed clearing after the new track's last minute, a change says that the
   track ends too soon, that the place isn't reached by then, or that its clearing time isn't known.
-- "The track ends too soon to rule out a visit" is given just when the rule above says, and comes
-  last. It's never given if the new track ends at or after the old one's last minute.
+- "The track ends too soon to rule out a visit" is given just when such a place has none of those
+  other warnings, and comes last. It's never given if the new track ends at or after the old one's
+  last minute.
 - The old visits that aren't past are all compared, apart from any at the end that are beyond the
   new track and have no new visit left to pair with. The first of those is reported as such.
 - A shift in minutes is the new time minus the old, for the first arrival or the last clearing of
-  the visits that are compared. It's given just when that time has surely moved, allowing for the
-  marks, and isn't called exact if either time has one.
+  the visits that are compared. It's given just when that time must have moved, whatever a `<=` or
+  `>=` hides. If either time has such a mark, the shift is only given as "at least".
 - A place is "newly in the path" just when it has a visit now, and had none before.
 - "Now not reached" needs an old visit that was still to come within the new track, and no new ones.
 - A place is never "now clear" if its new timetable starts with `<=`.
@@ -250,9 +255,10 @@ The proofs are about runs that finish, and rely on Stet's own libraries.
 
 **The tolerance**
 
-- A place is chosen to be left out just when the rule above says, given which of its visits are
-  past. That the report counts those places, and lists the rest as usual, is only tested.
-- Such a place has no changes but exact shifts within the tolerance, and breaks that have moved.
+- A place with changes is chosen to be left out just when it meets the three conditions under
+  "Leaving out small changes". Exactly when a visit is past or a place is "now clear" is only
+  tested. So is that the report counts the chosen places, and lists the rest as usual.
+- A chosen place has no changes but exact shifts within the tolerance, and breaks that have moved.
   Each of its new visits lies within an old one that's widened by the tolerance at both ends.
 - A place with an old clearing after the new track's last minute is never chosen.
 - The heading, the timetable and the places not reached come first, and don't depend on the
@@ -268,20 +274,20 @@ src/proofs/clock.stet says what a written or printed time means.
   short one is then that time of day, in the same zone, less than 12 hours on. A refusal has the
   point's line. Finding the time in a line, and carrying it to the next point, are only tested.
 - A previous forecast of the other kind is never accepted.
-- The text of a time, read with a first date and a zone, means exactly the minute that it was made
-  from. So do the heading's dates and times, up to the year 9999, and its zone reads back as itself.
-  That the report uses the right minute, first date and zone for each is only tested.
+- Writing a minute as a clock time, such as `00:03+1d`, never changes the instant that it means.
+  That goes for the heading's dates, times and zone too, up to the year 9999. That the report writes
+  every time in the heading's zone, and counts days from its first date, is only tested.
 - The zone that a forecast is reported in has no effect on a place's visits.
 
 **The rows of the report, and the files**
 
 - Each visit that's found gets one row of the timetable, with its own place, times and number, and
-  the rows are in order of arrival. This stops before the rows are turned into text.
+  the rows are in order of arrival.
 - Unless a tolerance leaves it out, a place with changes has a row for each of its old visits, and
-  "(past)" marks just those that were left out as past. Each of its changes has a row too, in order.
-  The times and the words in those rows are only tested, as is gathering the rows.
+  "(past)" marks just those that count as past. Each of its changes has a row too, in order. The Now
+  column is only tested, as is gathering every place's rows into the table.
 - An accepted file yields as many places, or track points and an outline, as it has lines that
-  aren't blank or comments. Apart from clock times, what's read from each line is only tested.
+  aren't blank or comments.
 - No timetable is printed if reading any of the files has failed.
 
 ## What's only tested
@@ -304,4 +310,5 @@ Most of these are compared with slow models that use none of the program's code.
 - That an outline is refused just when it touches itself.
 - That nothing panics, on damaged files and on the largest numbers.
 - A large run, with 100,000 visits from an outline of 4,002 corners, in both kinds of time. Another
-  has a tolerance, and 100,000 towns.
+  has a tolerance, and 100,000 towns. Both storms move due east. A diagonal track can be far slower,
+  as REVIEWS.md shows.
