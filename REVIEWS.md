@@ -61,3 +61,65 @@ I saw each of these. README.md or NOTES.md allows them, but they could hurt a us
 - Names that look like keywords, comments or points, control and wide characters, a repeated town,
   UTF-16, stray byte-order marks, and lines that look like clock times. Nothing panicked.
 - A link, a pipe, a folder, swapped files and a full disk.
+
+## 2027-01-08, at 22b9605
+
+A second look, where the first didn't go. I found one more bug of speed, and no wrong timetable.
+
+### Bug: a slow, wide storm with many track points takes minutes where seconds would do
+
+The input is a storm 500 km wide, with 1,000 corners, that moves due east at 12 km/h for 48 hours.
+The places are 1,000 roads of 200 points each. Positions are in metres.
+
+    awk 'BEGIN { printf "outline:"; for (i = 0; i < 1000; i++) { r = 250000 + i % 7 * 500
+      printf " %d,%d", r * cos(i / 159.155), r * sin(i / 159.155) }; print "" }' > outline
+    awk 'BEGIN { for (i = 0; i < 1000; i++) { printf "road R%d:", i; for (k = 0; k < 200; k++)
+      printf " %d,%d", i % 25 * 16000 + 75 * k, int(i / 25) * 10000 - 200000 + k % 3 * 20
+      print "" } }' > roads
+    for s in 2880 60 5; do
+      { cat outline; for m in $(seq 0 $s 2880); do echo "at $m: $((m * 200)),0"; done; } > by$s
+      time tmp/main roads by$s | md5sum
+    done
+
+- **The right answer** is the timetable in seconds. All three tracks are the very same motion, and
+  give the same bytes. With two points, that takes 3 s.
+- **The program** took 31 s with hourly points, and 567 s with a point every 5 minutes (569 s as a
+  release build). A grid of 5,000 towns on that map took 0.2 s, 2 s and 19 s. Smaller jobs are fine:
+  100 corners, hourly points and those towns took 0.3 s.
+
+Adding track points speeds up the diagonal leg above, but slows this down, so try a fix on both.
+
+### For the owner to decide
+
+I saw each of these. No rule forbids them, but they could hurt a user.
+
+1. **A return that's much earlier can read as good news.** A town was 10 to 20 and 60 to 70, and is
+   now 12 to 22 and 32 to 70. It's told "arrives 2 min later" and "the breaks between visits have
+   moved". Only the Was and Now columns show that the storm is back 28 minutes sooner.
+2. **A tolerance can leave out a town that was due to be clear, and is still under the storm.** One
+   that was 10 to 20, and is now <=22 to 25, is only counted at tolerance 5, as the ticket says.
+3. **A town that the storm has just crossed is "now not reached".** It was 10 to 20, and the storm
+   sped up, so that it's already beyond the town when the new track starts at minute 9.
+4. **A short time after the clocks go forward makes the warning late.** With `at 03:15` after
+   `at 2027-03-14 01:45 UTC-06:00`, a leg of 30 minutes is read as 90. A town that's reached at 01:55
+   is told 02:15.
+5. **Clock times without their colon are read as bare minutes.** `at 1445` and `at 1515` make a leg of
+   70 minutes, and a town is told 1468 to 1492.
+6. **Two slips in the places file lose a warning without a word.** If it's cut short between two
+   points of its last road, that road can be "Not reached". If two files are joined by `cat`, and the
+   first ends in a comment with no line break, the second's first town is missing from the report.
+
+### What I tried
+
+- 1,500 random storms with 20 places each. Each was also run backward in time, and on a map that was
+  skewed and stretched by factors of up to 2^57. The visits always agreed.
+- Each of those compared, both ways, with itself less its first or last leg. Nothing odd showed
+  beyond the limits that README.md gives.
+- 5,000 outlines on a 5 by 5 grid, where edges often touch or line up. They were refused just when my
+  own check refused them.
+- A million towns, a road of a million points, a track of a million points, an outline of 50,000
+  corners, and a name with 200,000 accents. Each took under 10 s and 500 MB.
+- A forecast that's renamed over or rewritten while it's read, 1,000 times. Each run gave a whole
+  timetable of one version, or refused the file.
+- Empty, missing, repeated and shortened options, file names that aren't UTF-8, a closed output, a
+  forecast written twice in a file, and the report piped back in. Nothing panicked.
