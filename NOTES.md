@@ -1,9 +1,7 @@
 # Notes
 
 ## Open questions
-- Should `--tolerance` leave out a place that's told "the track ends too soon to rule out a visit"?
-  A town that was 51 to 61, and is 49 to 59 on a track that ends at 60, has moved by only 2 minutes.
-  But rule 10 says that it's always warned, so it's listed in full, and isn't counted as left out.
+None.
 
 ## Rules that must always hold
 1. If the storm touches my town or road, however briefly, and even between track points, that moment
@@ -21,7 +19,7 @@
 9. A forecast compared with itself has no changes.
 10. If the previous timetable had the storm over me after the new track's last minute, my changes
     always say that the track ends too soon, that I'm not reached by that minute, or that my
-    clearing time isn't known.
+    clearing time isn't known. No tolerance leaves that out.
 11. I'm never told that the track ends too soon to rule out a visit when the new track ends at or
     after the old one's last minute.
 12. Every printed clock time, read with the heading's first date and zone, is exactly the minute
