@@ -1008,3 +1008,81 @@ test "the help shows --tolerance" with scenarios {
     expect run_command("--help").stdout.contains("--tolerance MINUTES")
   })
 }
+
+test "a storm that comes back sooner says by how much" with scenarios {
+  towns = "town Ashby: 0,5"
+  latest = """
+    outline: -22,0 -12,0 -12,10 -22,10
+    at 0: -12,0
+    at 27: 15,0
+    at 37: 5,0
+    at 65: 5,0
+    at 90: -20,0
+    """
+  earlier = """
+    outline: -20,0 -10,0 -10,10 -20,10
+    at 0: -10,0
+    at 40: 30,0
+    at 90: -20,0
+    """
+  expected = """
+    Forecast for minutes 0 to 90
+
+    Arrives  Clears  Kind  Place  Visit
+         12      22  town  Ashby  1 of 2
+         32      70  town  Ashby  2 of 2
+
+    Changes from the previous forecast (minutes 0 to 90)
+    Kind  Place  Was       Now       Change
+    town  Ashby  10 to 20  12 to 22  arrives 2 min later
+                 60 to 70  32 to 70  the breaks between visits have moved
+                                     visit 1 clears 2 min later
+                                     visit 2 arrives 28 min earlier
+
+    """
+  with_files(towns, latest, earlier, () => {
+    expect run_command("places latest --previous earlier") == CommandResult { stdout: expected }
+  })
+}
+
+test "the visits around a break are numbered as in the new timetable" with scenarios {
+  towns = "town Ashby: 0,5"
+  latest = """
+    outline: 5,0 15,0 15,10 5,10
+    at 25: 15,0
+    at 27: 17,0
+    at 45: -1,0
+    at 50: -6,0
+    at 69: 13,0
+    at 90: -8,0
+    """
+  earlier = """
+    outline: -20,0 -10,0 -10,10 -20,10
+    at 0: -10,0
+    at 25: 15,0
+    at 45: -5,0
+    at 70: 20,0
+    at 100: -10,0
+    """
+  expected = """
+    Forecast for minutes 25 to 90
+
+    Arrives  Clears  Kind  Place  Visit
+         34      44  town  Ashby  1 of 3
+         56      66  town  Ashby  2 of 3
+         72      82  town  Ashby  3 of 3
+
+    Changes from the previous forecast (minutes 0 to 100)
+    Kind  Place  Was              Now       Change
+    town  Ashby  10 to 20 (past)  34 to 44  arrives 4 min later
+                 30 to 40         56 to 66  clears 8 min earlier
+                 50 to 60         72 to 82  the breaks between visits have moved
+                 80 to 90                   visit 1 clears 4 min later
+                                            visit 2 clears 6 min later
+                                            visit 3 arrives 8 min earlier
+
+    """
+  with_files(towns, latest, earlier, () => {
+    expect run_command("places latest --previous earlier") == CommandResult { stdout: expected }
+  })
+}
