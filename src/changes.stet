@@ -24,6 +24,8 @@ pub type Change =
   | clearing(Shift)
   | visit_count(was: Int, now: Int)
   | breaks_moved
+  | clears_later(number: Int, moved: i128)  // The new timetable numbers its visits from 1.
+  | returns_earlier(number: Int, moved: i128)  // As in a Shift, earlier is negative.
   | beyond_track(arrived: Int)  // The new track ends too soon to confirm or rule out a visit.
   | not_ruled_out  // The storm was due after the new track ends, and may still come then.
 
@@ -77,6 +79,14 @@ spec fn Change.is_true_of(self, was: [Visit], now: [Visit]) -> Bool {
     :breaks_moved => was.size == now.size and any at in 1..was.size {
       was[at - 1].clears != now[at - 1].clears or was[at].arrives != now[at].arrives
     }
+    :clears_later(number, moved) => was.size == now.size
+      and 1 <= number < now.size
+      and moved > 0
+      and was[number - 1].clears.minute + moved == now[number - 1].clears.minute
+    :returns_earlier(number, moved) => was.size == now.size
+      and 1 < number <= now.size
+      and moved < 0
+      and was[number - 1].arrives.minute + moved == now[number - 1].arrives.minute
     // These don't come from comparing visits.
     :now_clear | :beyond_track(_) | :not_ruled_out => false
   }
@@ -90,6 +100,16 @@ spec fn tells_of_shifts(found: [Change], was: [Visit], now: [Visit]) -> Bool {
     and (not clearing_has_moved(was[was.size - 1].clears, now[now.size - 1].clears)
       or any change in found { change is :clearing(_) })
     and (was.size == now.size or any change in found { change is :visit_count(_, _) })
+}
+
+// Whether the changes give the minutes that any break has lost, at either of its ends.
+spec fn tells_of_breaks(found: [Change], was: [Visit], now: [Visit]) -> Bool {
+  was.size == now.size and every at in 1..now.size {
+    start_moved = now[at - 1].clears.minute - was[at - 1].clears.minute
+    end_moved = now[at].arrives.minute - was[at].arrives.minute
+    (start_moved <= 0 or found.has(:clears_later(at, start_moved)))
+      and (end_moved >= 0 or found.has(:returns_earlier(at + 1, end_moved)))
+  }
 }
 
 // Returns what has changed, or nothing if the timetables agree. `minutes` is the new track's.
@@ -145,6 +165,9 @@ pub fn changes(previous: [Visit], current: [Visit], minutes: Span) -> List<Chang
   }
 
   claim tells_of_shifts(result, previous[gone..end], current)
+
+  // Anyone whose breaks have moved is told by how much each one starts later or ends earlier.
+  claim if result.has(:breaks_moved) { tells_of_breaks(result, previous[gone..end], current) }
 
   // A visit that wasn't yet due to clear is never left out without a word.
   claim every visit in previous[..gone] {

@@ -155,6 +155,16 @@ fn compared_notes(was: [Printed], now: [Printed], last: Int, dial: Dial) -> List
     notes.push("{now.size} {noun} instead of {was.size}")
   } else if breaks(was) != breaks(now) {
     notes.push("the breaks between visits have moved")
+    for at, (starts, ends) in breaks(now) {
+      (started, ended) = breaks(was)[at]
+      if starts > started {
+        notes.push("visit {at + 1} clears {starts - started} min later")
+      }
+
+      if ends < ended {
+        notes.push("visit {at + 2} arrives {ended - ends} min earlier")
+      }
+    }
   }
 
   notes

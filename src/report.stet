@@ -243,6 +243,8 @@ fn change_text(change: Change, minutes: Span, notation: Notation) -> Text {
     :clearing(shift) => shift_text(shift, "clears", "clearing")
     :visit_count(was, now) => "{now.with_noun("visit", "visits")} instead of {was}"
     :breaks_moved => "the breaks between visits have moved"
+    :clears_later(number, moved) => "visit {number} clears {moved_text(moved)}"
+    :returns_earlier(number, moved) => "visit {number} arrives {moved_text(moved)}"
     :beyond_track(minute) => "the track ends too soon to show the visit at {notation.time(minute)}"
     :not_ruled_out =>
       "the track ends too soon to rule out a visit after {notation.time(minutes.last)}"

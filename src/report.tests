@@ -78,6 +78,8 @@ test "the random comparisons include every kind of change" {
     "1 visit instead",
     "visits instead",
     "the breaks",
+    "visit 1 clears",
+    "visit 2 arrives",
     "too soon to show",
     "too soon to rule out",
   ]
