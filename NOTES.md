@@ -30,6 +30,8 @@ None.
 15. If any of my compared times has moved by more than the tolerance, I'm told just as I would be
     without it.
 16. The tolerance alters nothing above the changes.
+17. If I'm told that my breaks have moved, I'm told by how much each one starts later or ends
+    earlier.
 
 ## Other rules
 - The outline is drawn on the map, where the storm is at the track's first minute. It isn't a shape

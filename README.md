@@ -126,6 +126,16 @@ Changes compare printed times. An old visit that's marked **(past)** is taken to
 the new track starts, and isn't compared with the new visits. Usually that's because it was due to
 clear by then. That alone isn't a change, so it only shows if its place is listed for another reason.
 
+**Breaks that have moved.** Directly after **the breaks between visits have moved**, there's a line
+for each break that starts later, and each that ends earlier, in order of time. The compared visits
+are paired in order, and numbered as in the new timetable. A place with more or fewer visits than
+before is told that instead, and gets none of these lines.
+
+    town  Ashby  10 to 20  12 to 22  arrives 2 min later
+                 60 to 70  32 to 70  the breaks between visits have moved
+                                     visit 1 clears 2 min later
+                                     visit 2 arrives 28 min earlier
+
 **A visit that has ended early.** A place's first old visit that isn't past counts as past too when
 all of these are true:
 
@@ -247,6 +257,9 @@ and words, such as "earlier" and "later".
 - A shift in minutes is the new time minus the old, for the first arrival or the last clearing of
   the visits that are compared. It's given just when that time must have moved, whatever a `<=` or
   `>=` hides. If either time has such a mark, the shift is only given as "at least".
+- A place whose breaks are said to have moved is given the visit's number and the exact minutes for
+  each break that starts later, and each that ends earlier, and for no others. Where those lines
+  come among its changes is only tested.
 - A place is "newly in the path" just when it has a visit now, and had none before.
 - "Now not reached" needs an old visit that was still to come within the new track, and no new ones.
 - A place is never "now clear" if its new timetable starts with `<=`.

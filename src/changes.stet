@@ -2,7 +2,7 @@
 //
 // Visits can split, join and vanish, so they aren't matched one by one. What's compared is when the
 // storm first arrives, when it last clears, and the breaks in between, all as they're printed.
-// Only a tolerance pairs them, and only if there are as many as before.
+// They're only paired if there are as many as before, to measure the breaks or for a tolerance.
 import ./clock { Zone }
 import ./forecast { Forecast }
 import ./places { Place }
@@ -183,6 +183,12 @@ pub fn changes(previous: [Visit], current: [Visit], minutes: Span) -> List<Chang
   ahead = previous[past..]
   compared = compared_count(ahead, current, minutes)
   var found = differences(ahead[..compared], current)
+
+  // This is why a storm that's still there at the end needs no further warning.
+  prove if compared == ahead.size and outlasts(previous, minutes) and is_there_at_end(current) {
+    found.has(:clearing(:unknown))
+  }
+
   if past > over_count(previous, current, minutes) { found.insert(0, :now_clear) }
   if ahead.get(compared) is some(visit) {
     found.push(:beyond_track(visit.arrives.minute))
@@ -254,6 +260,7 @@ pub fn is_left_out(
     every change in told {
       match change {
         :arrival(:by(moved)) | :clearing(:by(moved)) => -tolerance <= moved <= tolerance
+        :clears_later(_, moved) | :returns_earlier(_, moved) => -tolerance <= moved <= tolerance
         else => change is :breaks_moved
       }
     }
@@ -364,6 +371,10 @@ fn outlasts(listed: [Visit], minutes: Span) -> Bool {
 fn differences(was: [Visit], now: [Visit]) -> List<Change> {
   claim every change in result { change.is_true_of(was, now) }
   claim tells_of_shifts(result, was, now)
+  claim if result.has(:breaks_moved) { tells_of_breaks(result, was, now) }
+  claim if result.is_empty() {
+    was.size == now.size and every at, visit in now { stays_near(was[at], visit, 0) }
+  }
 
   if was.is_empty() {
     return if now.is_empty() { [] } else { [:added] }
@@ -381,6 +392,7 @@ fn differences(was: [Visit], now: [Visit]) -> List<Change> {
     found.push(:visit_count(was.size, now.size))
   } else if not has_same_breaks(was, now) {
     found.push(:breaks_moved)
+    found.append(lost_from_breaks(was, now))
   }
 
   found
@@ -392,6 +404,25 @@ fn has_same_breaks(was: [Visit], now: [Visit]) -> Bool {
   every at in 1..was.size {
     was[at - 1].clears == now[at - 1].clears and was[at].arrives == now[at].arrives
   }
+}
+
+// Returns a change for each break that starts later, and each that ends earlier, in order of time.
+fn lost_from_breaks(was: [Visit], now: [Visit]) -> List<Change> {
+  require was.size == now.size
+  claim tells_of_breaks(result, was, now)
+  claim every change in result {
+    (change is :clears_later(_, _) | :returns_earlier(_, _)) and change.is_true_of(was, now)
+  }
+
+  var found = List<Change>()
+  for at in 1..now.size {
+    start_moved = i128(now[at - 1].clears.minute) - was[at - 1].clears.minute
+    end_moved = i128(now[at].arrives.minute) - was[at].arrives.minute
+    if start_moved > 0 { found.push(:clears_later(at, start_moved)) }
+    if end_moved < 0 { found.push(:returns_earlier(at + 1, end_moved)) }
+  }
+
+  found
 }
 
 // A storm that was due by now, and is here, has no change to report.

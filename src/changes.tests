@@ -35,8 +35,18 @@ test "the first arrival and the last clearing move" {
 
 test "a visit that splits in two doesn't clear earlier" {
   expect compare("20-50", "20-30 40-50") == [:visit_count(1, 2)]
-  expect compare("20-30 40-50", "20-30 39-50") == [:breaks_moved]
-  expect compare("20-30 40-50", "20-31 40-50") == [:breaks_moved]
+  expect compare("20-30 40-50", "20-30 39-50") == [:breaks_moved, :returns_earlier(2, -1)]
+  expect compare("20-30 40-50", "20-31 40-50") == [:breaks_moved, :clears_later(1, 1)]
+}
+
+test "a break that only grows, or that can't be paired, gives no minutes" {
+  expect compare("20-30 40-50", "20-29 41-50") == [:breaks_moved]
+  expect compare("20-30 40-50", "20-32 35-42 45-50") == [:visit_count(2, 3)]
+}
+
+test "a break is measured between the visits that are compared" {
+  expect compare("5-12 20-30 40-50 70-80", "20-33 36-50")
+    == [:now_clear, :breaks_moved, :clears_later(1, 3), :returns_earlier(2, -4), :beyond_track(70)]
 }
 
 test "the passing of time isn't a change" {
@@ -50,7 +60,7 @@ test "a storm that's late is compared with the last old visits" {
   expect compare("2-10", "12-19") == [:arrival(:by(10)), :clearing(:by(9))]
   expect compare("2-9", "..10-10") == [:clearing(:by(1))]
   expect compare("0-1 3-4 7-9", "13-14 17-19")
-    == [:arrival(:by(10)), :clearing(:by(10)), :breaks_moved]
+    == [:arrival(:by(10)), :clearing(:by(10)), :breaks_moved, :clears_later(1, 10)]
   expect compare("2-9", "12-14 17-19")
     == [:arrival(:by(10)), :clearing(:by(10)), :visit_count(1, 2)]
 }
@@ -160,6 +170,7 @@ test "a storm that's a little early is reported so, whenever it's reissued" (see
     }
 
     if current.size > 1 { expected.push(:breaks_moved) }
+    for number in 2..=current.size { expected.push(:returns_earlier(number, -lead)) }
     found = changes(previous, current, Span { first: start, last: 200 })
     expect (start, found) == (start, expected)
   }
@@ -176,6 +187,7 @@ test "a storm that was due to have gone is reported as late, by its delay" (seed
     if not current[0].arrives.is_open { expected.push(:arrival(:by(delay))) }
     expected.push(:clearing(:by(delay)))
     if current.size > 1 { expected.push(:breaks_moved) }
+    for number in 1..current.size { expected.push(:clears_later(number, delay)) }
 
     minutes = Span { first: start, last: 200 }
     expect (start, changes(previous, current, minutes)) == (start, expected)

@@ -169,6 +169,7 @@ test "a visit that was due to have begun is only late, if none has gone" with sc
     town  Ashby  10 to 12  12 to 14  arrives 2 min later
                  18 to 20  20 to 22  clears 2 min later
                                      the breaks between visits have moved
+                                     visit 1 clears 2 min later
 
     """
   with_tool(() => {
@@ -208,6 +209,7 @@ test "a storm whose visits are all late arrives later" with scenarios {
     town  Ashby  10 to 12  30 to 32  arrives 20 min later
                  18 to 20  38 to 40  clears 20 min later
                                      the breaks between visits have moved
+                                     visit 1 clears 20 min later
 
     """
   with_tool(() => {
@@ -246,6 +248,7 @@ test "a visit beyond the track is compared, if the new track has a visit to spar
     Kind  Place  Was       Now       Change
     road  Loop   10 to 20  10 to 12  clears 60 min earlier
                  70 to 80  18 to 20  the breaks between visits have moved
+                                     visit 2 arrives 52 min earlier
                                      the track ends too soon to rule out a visit after 60
 
     """
@@ -876,7 +879,7 @@ test "a break that has moved by more than the tolerance keeps its place listed" 
     Changes from the previous forecast (minutes 0 to 60)
     Kind  Place      Was       Now       Change
     town  Brook End  10 to 14  10 to 14  the breaks between visits have moved
-                     26 to 30  22 to 30
+                     26 to 30  22 to 30  visit 2 arrives 4 min earlier
     Left out: 1 place that moved by 2 min or less
 
     """
