@@ -1089,3 +1089,42 @@ test "the visits around a break are numbered as in the new timetable" with scena
     expect run_command("places latest --previous earlier") == CommandResult { stdout: expected }
   })
 }
+
+test "yesterday's forecast doesn't give a plain No changes" with scenarios {
+  towns = "town Ashby: 0,5"
+  latest = """
+    outline: -210,0 -200,0 -200,10 -210,10
+    at 2027-06-15 14:00 UTC: -200,0
+    at 15:00: -140,0
+    """
+  earlier = """
+    outline: -20,0 -10,0 -10,10 -20,10
+    at 2027-06-14 14:00 UTC: -10,0
+    at 15:00: 50,0
+    """
+  expected = """
+    Forecast for 2027-06-15 14:00 to 2027-06-15 15:00 UTC
+
+    Not reached by 15:00
+    town  Ashby
+
+    Check the files: the previous track ends before this one starts.
+    No changes from the previous forecast (14:00-1d to 15:00-1d)
+
+    """
+  with_files(towns, latest, earlier, () => {
+    expect run_command("places latest --previous earlier") == CommandResult { stdout: expected }
+  })
+}
+
+test "a previous track has to include the new track's first minute, if only just" with scenarios {
+  starts_late = "Check the files: the previous track starts after this one starts.\n"
+  ends_early = "Check the files: the previous track ends before this one starts.\n"
+  (first, last, line) = each((16, 60, starts_late), (15, 60, ""), (0, 15, ""), (0, 14, ends_early))
+  option = each("", " --tolerance 60")
+  with_files(ashby, square_from(16, 15, 60), square_from(first, first, last), () => {
+    printed = run_command("places latest -p earlier{option}")
+    expect printed.exit_code == 0
+    expect printed.stdout.contains("\n\n{line}Changes from")
+  })
+}
