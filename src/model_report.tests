@@ -261,10 +261,19 @@ pub fn expected_changes(
     }
   }
 
+  var check = ""
+  if first > dial.first {
+    check.add("Check the files: the previous track starts after this one starts.\n")
+  }
+
+  if last < dial.first {
+    check.add("Check the files: the previous track ends before this one starts.\n")
+  }
+
   if rows.is_empty() {
-    return if left_out == 0 { "No changes {since}" } else { "Changes {since}{footer}" }
+    return check + if left_out == 0 { "No changes {since}" } else { "Changes {since}{footer}" }
   }
 
   rows.insert(0, ["Kind", "Place", "Was", "Now", "Change"])
-  "Changes {since}{lined_up(rows, 0)}{footer}"
+  "{check}Changes {since}{lined_up(rows, 0)}{footer}"
 }

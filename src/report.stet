@@ -154,6 +154,10 @@ fn comparison(
 ) -> Text {
   proved require every now in found { is_timetable(now, minutes) }
 
+  // The reader is told to check the files just when the previous track misses the new one's start.
+  claim result.starts_with("Check the files: ")
+    != (previous.minutes().first <= minutes.first <= previous.minutes().last)
+
   var cells = List<List<Text>>(), left_out = 0
   for at, place in places {
     was = visits(previous, place)

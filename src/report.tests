@@ -62,6 +62,8 @@ test "the random comparisons include every kind of change" {
   }
 
   phrases = [
+    "starts after this one",
+    "ends before this one",
     "No changes",
     "(past)",
     "newly in",
