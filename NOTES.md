@@ -32,6 +32,8 @@ None.
 16. The tolerance alters nothing above the changes.
 17. If I'm told that my breaks have moved, I'm told by how much each one starts later or ends
     earlier.
+18. I'm told to check the files just when the previous track doesn't include the new track's first
+    minute.
 
 ## Other rules
 - The outline is drawn on the map, where the storm is at the track's first minute. It isn't a shape

@@ -126,6 +126,13 @@ Changes compare printed times. An old visit that's marked **(past)** is taken to
 the new track starts, and isn't compared with the new visits. Usually that's because it was due to
 clear by then. That alone isn't a change, so it only shows if its place is listed for another reason.
 
+**The wrong previous forecast.** If the previous track doesn't include the new track's first minute,
+as when the files are swapped or one is yesterday's, one of these goes directly above "Changes from"
+or "No changes from". The comparison is still given, with exit 0, and no tolerance hides the line.
+
+    Check the files: the previous track starts after this one starts.
+    Check the files: the previous track ends before this one starts.
+
 **Breaks that have moved.** Directly after **the breaks between visits have moved**, there's a line
 for each break that starts later, and each that ends earlier, in order of time. The compared visits
 are paired in order, and numbered as in the new timetable. A place with more or fewer visits than
@@ -299,6 +306,8 @@ src/proofs/clock.stet says what a written or printed time means.
 - Unless a tolerance leaves it out, a place with changes has a row for each of its old visits, and
   "(past)" marks just those that count as past. Each of its changes has a row too, in order. The Now
   column is only tested, as is gathering every place's rows into the table.
+- The changes begin with "Check the files" just when the previous track doesn't include the new
+  track's first minute. Which of the two reasons follows is only tested.
 - An accepted file yields as many places, or track points and an outline, as it has lines that
   aren't blank or comments.
 - No timetable is printed if reading any of the files has failed.

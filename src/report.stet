@@ -168,10 +168,21 @@ fn comparison(
     }
   }
 
+  warning = wrong_file_line(previous.minutes(), minutes.first)
   since = "from the previous forecast ({notation.named_span(previous.minutes())})"
-  if cells.is_empty() and left_out == 0 { return "No changes {since}\n" }
+  if cells.is_empty() and left_out == 0 { return "{warning}No changes {since}\n" }
   if not cells.is_empty() { cells.insert(0, ["Kind", "Place", "Was", "Now", "Change"]) }
-  "Changes {since}\n{unicode.format_table(cells, [])}{left_out_line(left_out, tolerance)}"
+  "{warning}Changes {since}\n{unicode.format_table(cells, [])}{left_out_line(left_out, tolerance)}"
+}
+
+fn wrong_file_line(previous: Span, start: Int) -> Text {
+  if previous.first > start {
+    "Check the files: the previous track starts after this one starts.\n"
+  } else if previous.last < start {
+    "Check the files: the previous track ends before this one starts.\n"
+  } else {
+    ""
+  }
 }
 
 fn left_out_line(count: Int, tolerance: Tolerance?) -> Text {
