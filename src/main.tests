@@ -1128,3 +1128,159 @@ test "a previous track has to include the new track's first minute, if only just
     expect printed.stdout.contains("\n\n{line}Changes from")
   })
 }
+
+test "swapped forecasts are remarked on, and a mark under Was is explained" with scenarios {
+  towns = """
+    town Ashby: 14,10
+    town Brook End: 42,24
+    town Carlow: 60,14
+    town Dunmore: 95,30
+    town Eastwick: 50,-20
+    road Route 9: 70,-10 72,15 66,50
+    """
+  latest = """
+    outline: -6,-4 6,-2 10,8 6,18 -8,10
+    at 0: 0,6
+    at 45: 40,8
+    at 90: 80,10
+    """
+  earlier = """
+    outline: 8,0 20,2 24,12 22,24 18,14 12,22 6,12
+    at 15: 15,10
+    at 45: 45,16
+    at 90: 85,20
+    """
+  expected = """
+    Forecast for minutes 0 to 90
+
+    Arrives  Clears  Kind  Place    Visit
+          5      25  town  Ashby    1 of 1
+         57      76  town  Carlow   1 of 1
+         69      90  road  Route 9  1 of 1
+
+    Not reached by minute 90
+    town  Brook End
+    town  Dunmore
+    town  Eastwick
+
+    Check the files: the previous track starts after this one starts.
+    Changes from the previous forecast (minutes 15 to 90)
+    Kind  Place      Was         Now       Change
+    town  Ashby      <=15 to 23  5 to 25   arrival time is now known
+                                           clears 2 min later
+    town  Brook End  34 to 37    none      now not reached by minute 90
+                     42 to 48
+    town  Carlow     53 to 71    57 to 76  arrives 4 min later
+                                           clears 5 min later
+    road  Route 9    64 to 85    69 to 90  arrives 5 min later
+                                           clears 5 min later
+
+    <= The storm is already there when the previous track starts.
+
+    """
+  with_files(towns, latest, earlier, () => {
+    expect run_command("places latest --previous earlier") == CommandResult { stdout: expected }
+  })
+}
+
+test "a mark under Was is explained, though the timetable has the other" with scenarios {
+  towns = "town Ashby: 0,5"
+  latest = """
+    outline: -5,0 5,0 5,10 -5,10
+    at 2027-06-15 15:00 UTC: 5,0
+    at 16:00: 65,0
+    """
+  earlier = """
+    outline: -65,0 -55,0 -55,10 -65,10
+    at 2027-06-15 09:00 UTC-05:00: -55,0
+    at 10:00: 5,0
+    """
+  expected = """
+    Forecast for 2027-06-15 15:00 to 2027-06-15 16:00 UTC
+
+    Arrives  Clears  Kind  Place  Visit
+    <=15:00   15:05  town  Ashby  1 of 1
+
+    <= The storm is already there when the track starts.
+
+    Changes from the previous forecast (14:00 to 15:00)
+    Kind  Place  Was               Now               Change
+    town  Ashby  14:55 to >=15:00  <=15:00 to 15:05  clearing time is now known
+
+    >= The storm is still there when the previous track ends.
+
+    """
+  with_files(towns, latest, earlier, () => {
+    expect run_command("places latest --previous earlier") == CommandResult { stdout: expected }
+  })
+}
+
+test "the mark of a place that's left out isn't explained" with scenarios {
+  towns = """
+    town Ashby: -3,5
+    town Carlow: 15,5
+    """
+  latest = """
+    outline: 0,0 10,0 10,10 0,10
+    at 5: 10,0
+    at 25: 30,0
+    at 75: -20,0
+    """
+  earlier = """
+    outline: -5,0 5,0 5,10 -5,10
+    at 0: 5,0
+    at 25: 30,0
+    at 27: 30,0
+    at 77: -20,0
+    """
+  expected = """
+    Forecast for minutes 5 to 75
+
+    Arrives  Clears  Kind  Place   Visit
+         10      20  town  Carlow  1 of 2
+         30      40  town  Carlow  2 of 2
+         48      58  town  Ashby   1 of 1
+
+    Changes from the previous forecast (minutes 0 to 77)
+    Left out: 2 places that moved by 2 min or less
+
+    """
+  with_files(towns, latest, earlier, () => {
+    expect run_command("places latest --previous earlier --tolerance 2")
+      == CommandResult { stdout: expected }
+  })
+}
+
+test "both marks under Was are explained, in order" with scenarios {
+  towns = "town Ashby: 0,5"
+  latest = """
+    outline: -20,0 -10,0 -10,10 -20,10
+    at 0: -10,0
+    at 60: 50,0
+    """
+  earlier = """
+    outline: -8,0 2,0 2,10 -8,10
+    at 12: 2,0
+    at 18: 8,0
+    """
+  expected = """
+    Forecast for minutes 0 to 60
+
+    Arrives  Clears  Kind  Place  Visit
+         10      20  town  Ashby  1 of 1
+
+    Check the files: the previous track starts after this one starts.
+    Changes from the previous forecast (minutes 12 to 18)
+    Kind  Place  Was           Now       Change
+    town  Ashby  <=12 to >=18  10 to 20  arrival time is now known
+                                         clearing time is now known
+
+    <= The storm is already there when the previous track starts.
+    >= The storm is still there when the previous track ends.
+
+    """
+  with_files(towns, latest, earlier, () => {
+    expect run_command("places latest --previous earlier --tolerance 60")
+      == CommandResult { stdout: expected }
+  })
+}
