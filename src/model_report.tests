@@ -276,4 +276,18 @@ pub fn expected_changes(
 
   rows.insert(0, ["Kind", "Place", "Was", "Now", "Change"])
   "{check}Changes {since}{lined_up(rows, 0)}{footer}"
+    + marks_under_was(rows, expected_timetable(sites, storm, clock))
+}
+
+fn marks_under_was(rows: [List<Text>], timetable: Str) -> Text {
+  meanings: List<Text> = [
+    "<= The storm is already there when the previous track starts.\n",
+    ">= The storm is still there when the previous track ends.\n",
+  ]
+  needed = meanings.filter(line => {
+    mark = line.first_bytes(2)
+    rows.any(row => row[2].contains(mark)) and not timetable.contains("\n{mark} The storm")
+  })
+
+  if needed.is_empty() { "" } else { "\n{needed.join("")}" }
 }

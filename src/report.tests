@@ -36,6 +36,19 @@ test "the printed changes are the model's, to the letter" (seed: u64) {
   }
 }
 
+test "a mark is explained once if it's printed anywhere, and otherwise not at all" (seed: u64) {
+  var rng = random.new(seed)
+  for _ in 0..4 {
+    (sites, storm) = (random_sites(edit rng), random_scene(edit rng))
+    (earlier, tolerance) = (random_earlier(edit rng, storm), random_tolerance(edit rng))
+    printed = report(places_of(sites), forecast_of(storm), forecast_of(earlier), tolerance)
+    for mark in ["<=", ">="] {
+      explanations = printed.count("\n{mark} The storm")
+      expect explanations == min(1, printed.count(mark) - explanations)
+    }
+  }
+}
+
 fn forecast_on(clock: WallClock, storm: Scene) -> Forecast {
   track = storm.track.map(((minute, x, y)) => (clock.zero + minute, x, y))
   Forecast { ..forecast_of(Scene { ..storm, track }), zone: Zone { ahead: clock.ahead } }
@@ -84,6 +97,8 @@ test "the random comparisons include every kind of change" {
     "visit 2 arrives",
     "too soon to show",
     "too soon to rule out",
+    "when the previous track starts",
+    "when the previous track ends",
   ]
   expect phrases.filter(phrase => not printed.contains(phrase)) == []
 }
