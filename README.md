@@ -37,7 +37,9 @@ This prints the following. Without `--previous`, it leaves out the changes.
     road  Route 9    69 to 90  64 to 85    arrives 5 min earlier
                                            clears 5 min earlier
 
-`>=90` under Clears would mean that the storm is still there when the track ends, at minute 90.
+`>=90` under Clears would mean that the storm is still there when the track ends, at minute 90. If a
+mark is printed under Was, and the timetable hasn't explained it, the report ends by explaining it
+for the previous track.
 
 It exits with 1 for a mistake in a file, 2 for a wrong command line or a file that can't be read as
 UTF-8 text, and 3 if its output was lost. If a file isn't UTF-8, the message names the first line
@@ -318,6 +320,7 @@ Most of these are compared with slow models that use none of the program's code.
 
 - The printed text, and that each place is printed with its own visits and changes. Whole reports
   for random storms and places are compared with a model's, to the letter.
+- That each mark in a report is explained, and only once.
 - Exactly when a visit is past, and the other changes that give no shift in minutes. That model has
   those rules too, and those for an early and a late storm are tried on timetables reissued minute
   by minute.

@@ -356,11 +356,11 @@ fn has_ended_early(remaining: [Visit], current: [Visit], minutes: Span) -> Bool 
     and remaining.count(visit => visit.arrives.minute < minutes.last) > current.size
 }
 
-fn is_there_at_start(listed: [Visit]) -> Bool {
+pub fn is_there_at_start(listed: [Visit]) -> Bool {
   listed.first() is some(visit) and visit.arrives.is_open
 }
 
-fn is_there_at_end(listed: [Visit]) -> Bool {
+pub fn is_there_at_end(listed: [Visit]) -> Bool {
   listed.last() is some(visit) and visit.clears.is_open
 }
 

@@ -360,11 +360,15 @@ test "an old clearing that's marked >= only earns a warning if it's after the ne
                                        clears at least 5 min earlier
                                        the track ends too soon to rule out a visit after 60
 
+    >= The storm is still there when the previous track ends.
+
     """
   at_the_end = """
     Kind  Place  Was         Now       Change
     town  Ashby  56 to >=60  46 to 56  arrives 10 min earlier
                                        clears at least 4 min earlier
+
+    >= The storm is still there when the previous track ends.
 
     """
   (town, latest) = ("town Ashby: 66,5", square_from(25, 15, 60))
@@ -668,6 +672,8 @@ test "--zone gives the whole report in that zone" with scenarios {
                                                                  the track ends too soon to rule out a visit after 00:30+1d
     town  Dunmore  00:55+1d to >=01:00+1d  none                  the track ends too soon to show the visit at 00:55+1d
 
+    >= The storm is still there when the previous track ends.
+
     """
   with_files(towns, latest, earlier, () => {
     expect run_command("places latest --previous earlier --zone UTC-03:30")
@@ -842,6 +848,8 @@ test "a place that's now clear, or whose open time has changed, isn't left out" 
     town  Dunmore    51 to >=60      48 to 58    arrives 3 min earlier
                                                  clears at least 2 min earlier
     Left out: 1 place that moved by 5 min or less
+
+    >= The storm is still there when the previous track ends.
 
     """
   with_files(towns, latest, earlier, () => {

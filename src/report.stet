@@ -1,6 +1,8 @@
 // What the command prints.
 import unicode
-import ./changes { Change, Shift, Tolerance, changes, is_left_out, past_count }
+import ./changes {
+  Change, Shift, Tolerance, changes, is_left_out, is_there_at_end, is_there_at_start, past_count,
+}
 import ./clock { ClockTime, Zone }
 import ./forecast { Forecast }
 import ./places { Place }
@@ -126,7 +128,7 @@ fn timetable(places: [Place], found: [List<Visit>], notation: Notation) -> Text 
     ])
   }
 
-  unicode.format_table(cells, [:right, :right]) + legend(rows.map(row => row.visit))
+  unicode.format_table(cells, [:right, :right]) + legend("the track", found, [])
 }
 
 fn not_reached(
@@ -158,13 +160,15 @@ fn comparison(
   claim result.starts_with("Check the files: ")
     != (previous.minutes().first <= minutes.first <= previous.minutes().last)
 
-  var cells = List<List<Text>>(), left_out = 0
+  var cells = List<List<Text>>(), under_was = List<List<Visit>>(), left_out = 0
   for at, place in places {
     was = visits(previous, place)
     if tolerance is some(limit) and is_left_out(was, found[at], minutes, limit) {
       left_out += 1
     } else {
-      cells.append(change_rows(place, was, found[at], minutes, notation))
+      rows = change_rows(place, was, found[at], minutes, notation)
+      if not rows.is_empty() { under_was.push(was) }
+      cells.append(rows)
     }
   }
 
@@ -173,9 +177,13 @@ fn comparison(
   if cells.is_empty() and left_out == 0 { return "{warning}No changes {since}\n" }
   if not cells.is_empty() { cells.insert(0, ["Kind", "Place", "Was", "Now", "Change"]) }
   "{warning}Changes {since}\n{unicode.format_table(cells, [])}{left_out_line(left_out, tolerance)}"
+    + legend("the previous track", under_was, found)
 }
 
 fn wrong_file_line(previous: Span, start: Int) -> Text {
+  claim result.is_empty() == (previous.first <= start <= previous.last)
+  claim result.is_empty() or result.starts_with("Check the files: ")
+
   if previous.first > start {
     "Check the files: the previous track starts after this one starts.\n"
   } else if previous.last < start {
@@ -289,14 +297,17 @@ fn clearing_text(visit: Visit, notation: Notation) -> Text {
   if visit.clears.is_open { ">={time}" } else { time }
 }
 
-fn legend(shown: [Visit]) -> Text {
+// Explains the marks in the visits that are `shown`, apart from any that those `above` have too.
+fn legend(track: Str, shown: [List<Visit>], above: [List<Visit>]) -> Text {
   var lines = ""
-  if shown.any(visit => visit.arrives.is_open) {
-    lines.add("<= The storm is already there when the track starts.\n")
+  if shown.any(listed => is_there_at_start(listed))
+      and not above.any(listed => is_there_at_start(listed)) {
+    lines.add("<= The storm is already there when {track} starts.\n")
   }
 
-  if shown.any(visit => visit.clears.is_open) {
-    lines.add(">= The storm is still there when the track ends.\n")
+  if shown.any(listed => is_there_at_end(listed))
+      and not above.any(listed => is_there_at_end(listed)) {
+    lines.add(">= The storm is still there when {track} ends.\n")
   }
 
   if lines.is_empty() { "" } else { "\n{lines}" }
