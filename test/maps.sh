@@ -1,0 +1,33 @@
+# Large storms and maps, in metres, for the scripts that test speed.
+
+# A ragged, round outline with 1,000 corners, and a radius of $1.
+round() {
+  awk -v radius="$1" 'BEGIN {
+    printf "outline:"
+    for (i = 0; i < 1000; i++) {
+      r = radius + i % 7 * radius / 500
+      printf " %d,%d", r * cos(i / 159.155), r * sin(i / 159.155)
+    }
+    print ""
+  }'
+}
+
+# Each map is 400 km square, with its south-west corner at 0,$1.
+
+# 1,000 roads of 200 points, each 15 km long.
+roads() {
+  awk -v south="$1" 'BEGIN {
+    for (i = 0; i < 1000; i++) {
+      printf "road R%d:", i
+      for (k = 0; k < 200; k++) {
+        printf " %d,%d", i % 25 * 16000 + 75 * k, south + int(i / 25) * 10000 + k % 3 * 20
+      }
+      print ""
+    }
+  }'
+}
+
+# Runs the built program, $PROGRAM. A job needs a few seconds, and the rest is for a slow machine.
+in_seconds() {
+  timeout 30 "$PROGRAM" "$@" || { echo "failed, or took over 30 s: $*" >&2; return 1; }
+}
