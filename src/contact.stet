@@ -7,7 +7,7 @@
 part proofs/contact, proofs/shared_point
 
 import big { Integer }
-import ./plane { Offset, Point, Segment }
+import ./plane { Bounds, Offset, Point, Segment }
 import ./window { Ratio, Window, is_within }
 
 // A steady move in a straight line, from one offset to another.
@@ -46,6 +46,26 @@ pub spec fn touch_at(instant: Ratio, edge: Segment, slide: Slide, fixed: Segment
   }
 }
 
+// Whether the edge never touches a segment that's within `bounds`.
+pub spec fn stays_clear(edge: Segment, slide: Slide, bounds: Bounds) -> Bool {
+  every fixed: Segment {
+    every meeting: Meeting {
+      not (bounds.holds(fixed.bounds()) and meeting.happens(edge, slide, fixed))
+    }
+  }
+}
+
+// A quick test of whether anything within `moving` could slide onto anything within `fixed`.
+pub fn may_meet(moving: Bounds, slide: Slide, fixed: Bounds) -> Bool {
+  claim every edge: Segment {
+    if moving.holds(edge.bounds()) and not result { stays_clear(edge, slide, fixed) }
+  } by {
+    far_edges_stay_clear(edge, slide, fixed)
+  }
+
+  moving.swept(slide.from, slide.to).overlaps(fixed)
+}
+
 // Returns the part of the slide in which `edge` touches `fixed`, or none if it never does.
 pub fn touching(edge: Segment, slide: Slide, fixed: Segment) -> Window? {
   // No touch is missed.
@@ -64,7 +84,7 @@ pub fn touching(edge: Segment, slide: Slide, fixed: Segment) -> Window? {
     no_gap_means_touch(instant, edge, slide, fixed)
   }
 
-  if not edge.bounds().swept(slide.from, slide.to).overlaps(fixed.bounds()) { return none }
+  if not may_meet(edge.bounds(), slide, fixed.bounds()) { return none }
   overlap_on_every_axis(edge, slide, fixed)
 }
 

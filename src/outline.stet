@@ -1,12 +1,22 @@
 // A storm's outline: a polygon that doesn't cross or touch itself.
 import big { Integer }
-import ./contact { Slide, touches_at_rest }
+import ./contact { Slide, may_meet, stays_clear, touches_at_rest }
 import ./inside { Spot, floor_settles_most_edges }
-import ./plane { Bounds, Point, Segment, are_joined, bounds_around, form_a_loop }
+import ./plane { Bounds, Point, Segment, are_joined, bounds_around, form_a_loop, stretches }
 import ./window { Fraction }
 
-pub type Outline { pub readonly edges: List<Segment>, pub readonly bounds: Bounds }
+pub type Outline { pub readonly edges: List<Segment>, pub readonly bounds: Bounds, arcs: List<Arc> }
   claim form_a_loop(@edges)
+  claim every edge in @edges { @bounds.holds(edge.bounds()) }
+  claim every edge in @edges {
+    any arc in @arcs { arc.edges.has(edge) }
+  }
+  claim every arc in @arcs {
+    every edge in arc.edges { @edges.has(edge) }
+  }
+
+// A stretch of the outline, whose bounds are kept since every place needs them on every leg.
+type Arc { edges: List<Segment>, bounds: Bounds }
   claim every edge in @edges { @bounds.holds(edge.bounds()) }
 
 pub type Flaw = too_few_corners | touches_itself(Segment, Segment)
@@ -48,7 +58,8 @@ pub fn Outline.new(corners: [Point]) -> Outline {
 
   if edges.size < 3 { fail Flaw.too_few_corners }
   if find_clash(edges) is some((a, b)) { fail Flaw.touches_itself(edges[a], edges[b]) }
-  Outline { bounds: bounds_around(edges), edges }
+  arcs = stretches(edges).map(stretch => Arc { edges: stretch, bounds: bounds_around(stretch) })
+  Outline { bounds: bounds_around(edges), arcs, edges }
 }
 
 // Returns the positions of two edges that meet where they shouldn't, lowest first.
@@ -74,6 +85,23 @@ fn clashes(edges: [Segment], a: Int, b: Int) -> Bool {
 // Whether an edge and the next share more than their corner.
 fn doubles_back(edge: Segment, next: Segment) -> Bool {
   touches_at_rest(edge, Segment.dot(next.to)) or touches_at_rest(next, Segment.dot(edge.from))
+}
+
+// Returns the edges that may touch anything within `bounds` during the slide.
+pub fn Outline.edges_near(self, slide: Slide, bounds: Bounds) -> List<Segment> {
+  claim every edge in result { @edges.has(edge) }
+  claim every edge in @edges { result.has(edge) or stays_clear(edge, slide, bounds) }
+
+  if not may_meet(@bounds, slide, bounds) { return [] }
+  @arcs.flat_map(arc => arc.edges_near(slide, bounds))
+}
+
+fn Arc.edges_near(self, slide: Slide, bounds: Bounds) -> List<Segment> {
+  claim every edge in result { @edges.has(edge) }
+  claim every edge in @edges { result.has(edge) or stays_clear(edge, slide, bounds) }
+
+  if not may_meet(@bounds, slide, bounds) { return [] }
+  @edges.filter(edge => may_meet(edge.bounds(), slide, bounds))
 }
 
 // Whether `point` is inside the outline at an instant of a slide. If it's exactly on an edge, the

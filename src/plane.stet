@@ -30,6 +30,33 @@ pub spec fn form_a_loop(segments: [Segment]) -> Bool {
   segments.size > 0 and are_joined(segments) and segments[segments.size - 1].to == segments[0].from
 }
 
+const segments_per_stretch = 32  // This only affects speed.
+
+// Cuts a road or an outline into stretches, so that a look at one's bounds can rule out all of it.
+pub fn stretches(segments: [Segment]) -> List<[Segment]> {
+  claim every segment in segments {
+    any stretch in result { stretch.has(segment) }
+  }
+
+  claim every stretch in result {
+    stretch.size > 0 and every segment in stretch { segments.has(segment) }
+  }
+
+  var found = List<[Segment]>(), start = 0
+  while start < segments.size {
+    invariant 0 <= start <= segments.size
+    invariant every at in 0..start {
+      any stretch in found { stretch.has(segments[at]) }
+    }
+
+    end = min(start + segments_per_stretch, segments.size)
+    found.push(segments[start..end])
+    start = end
+  }
+
+  found
+}
+
 // Returns an offset at a right angle to the segment, toward its left. It's zero for a dot.
 pub fn Segment.normal(self) -> Offset {
   Offset { x: i128(@from.y) - @to.y, y: i128(@to.x) - @from.x }

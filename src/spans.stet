@@ -56,6 +56,9 @@ pub fn merge(spans: [Span]) -> List<Span> {
   }
 
   claim every span in result { span.is_made_of(spans) }
+  claim every span in result {
+    covers_instant(spans, span.first) and covers_instant(spans, span.last)
+  }
 
   ordered = spans.sorted_by(span => span.first)
   var merged = List<Span>()

@@ -13,7 +13,7 @@ import ./cover {
 import ./forecast { Forecast, Leg }
 import ./outline { Outline }
 import ./places { Place }
-import ./plane { Bounds, Offset, Segment, bounds_around }
+import ./plane { Bounds, Offset, Segment, bounds_around, stretches }
 import ./spans { Span, are_apart, covers, covers_minute, gaps, merge }
 import ./window { Fraction, Ratio, Window, time_moves_forward }
 
@@ -264,7 +264,7 @@ fn spans_on_edge(outline: Outline, leg: Leg, place: Place) -> List<Span> {
   claim every span in result { leg.minutes.holds(span) }
   claim every span in result { is_needed(span, outline, leg, place) }
 
-  contacts = place.segments.flat_map(segment => edge_contacts(outline, leg, segment))
+  contacts = stretches(place.segments).flat_map(stretch => stretch_contacts(outline, leg, stretch))
   prove every span in contacts { is_needed(span, outline, leg, place) } by {
     a_touch_is_needed(span, outline, leg, place)
   }
@@ -272,19 +272,36 @@ fn spans_on_edge(outline: Outline, leg: Leg, place: Place) -> List<Span> {
   merge(contacts)
 }
 
-// Returns a span for each edge of the outline that touches the segment during the leg.
-fn edge_contacts(outline: Outline, leg: Leg, segment: Segment) -> List<Span> {
-  claim every edge in outline.edges { shows_touches(result, edge, leg, segment) }
+// Returns a span for each edge and each of the segments that touch during the leg.
+fn stretch_contacts(outline: Outline, leg: Leg, stretch: [Segment]) -> List<Span> {
+  claim every segment in stretch {
+    every edge in outline.edges { shows_touches(result, edge, leg, segment) }
+  }
+
   claim every span in result {
-    any edge in outline.edges { is_a_touch(span, edge, leg, segment) }
+    any segment in stretch {
+      any edge in outline.edges { is_a_touch(span, edge, leg, segment) }
+    }
   }
 
   claim every span in result { leg.minutes.holds(span) }
 
-  if not outline.bounds.swept(leg.slide.from, leg.slide.to).overlaps(segment.bounds()) { return [] }
+  near = outline.edges_near(leg.slide, bounds_around(stretch))
+  if near.is_empty() { return [] }
+  stretch.flat_map(segment => edge_contacts(near, leg, segment))
+}
+
+// Returns a span for each of the edges that touches the segment during the leg.
+fn edge_contacts(edges: [Segment], leg: Leg, segment: Segment) -> List<Span> {
+  claim every edge in edges { shows_touches(result, edge, leg, segment) }
+  claim every span in result {
+    any edge in edges { is_a_touch(span, edge, leg, segment) }
+  }
+
+  claim every span in result { leg.minutes.holds(span) }
 
   var found = List<Span>()
-  for edge in outline.edges {
+  for edge in edges {
     if touching(edge, leg.slide, segment) is some(window) {
       span = window.rounded_out(leg.minutes)
       proof a_rounded_window_is_a_touch(span, window, edge, leg, segment)

@@ -86,3 +86,18 @@ proof fn meeting_leaves_no_gap(meeting: Meeting, edge: Segment, slide: Slide, fi
   meeting_overlaps_shadows(fixed.normal(), meeting, edge, slide, fixed)
   meeting_overlaps_bounds(meeting, edge, slide, fixed)
 }
+
+proof fn far_edges_stay_clear(edge: Segment, slide: Slide, bounds: Bounds) {
+  claim edge.bounds().swept(slide.from, slide.to).overlaps(bounds)
+    or stays_clear(edge, slide, bounds)
+
+  prove every fixed: Segment {
+    every meeting: Meeting {
+      if meeting.happens(edge, slide, fixed) {
+        edge.bounds().swept(slide.from, slide.to).overlaps(fixed.bounds())
+      }
+    }
+  } by {
+    meeting_overlaps_bounds(meeting, edge, slide, fixed)
+  }
+}
