@@ -84,8 +84,25 @@ pub fn touching(edge: Segment, slide: Slide, fixed: Segment) -> Window? {
     no_gap_means_touch(instant, edge, slide, fixed)
   }
 
-  if not may_meet(edge.bounds(), slide, fixed.bounds()) { return none }
+  if not may_touch(edge, slide, fixed) { return none }
   overlap_on_every_axis(edge, slide, fixed)
+}
+
+// The quick test for two segments. A long, slanting one has wide bounds, so its line is tried too.
+fn may_touch(edge: Segment, slide: Slide, fixed: Segment) -> Bool {
+  claim every meeting: Meeting {
+    if meeting.happens(edge, slide, fixed) { result }
+  } by {
+    meeting_is_on_both_lines(meeting, edge, slide, fixed)
+  }
+
+  if not may_meet(edge.bounds(), slide, fixed.bounds()) { return false }
+
+  // Seen from the storm, it's the fixed segment that moves, the opposite way.
+  edge_sweep = edge.bounds().swept(slide.from, slide.to)
+  fixed_sweep = fixed.bounds().swept(slide.from.reversed(), slide.to.reversed())
+  not edge_sweep.surely_misses_line(fixed.from.offset(), fixed.to.offset())
+    and not fixed_sweep.surely_misses_line(edge.from.offset(), edge.to.offset())
 }
 
 pub fn touches_at_rest(a: Segment, b: Segment) -> Bool {

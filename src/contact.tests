@@ -41,3 +41,9 @@ test "the largest coordinates are exact" {
   expect minutes(diagonal, 0, 0, dot(high - 1, high)) is none
   expect minutes(diagonal, 0, 3, dot(high - 1, high)) == (33, 34)
 }
+
+test "a long, slanting line is quickly ruled out, unless it's at least grazed" {
+  (slope, slide) = (line(0, 0, 100, 100), Slide { from: no_offset, to: Offset { x: 10, y: 0 } })
+  expect may_touch(slope, slide, dot(60, 50)) and not may_touch(slope, slide, dot(61, 50))
+  expect may_touch(dot(40, 50), slide, slope) and not may_touch(dot(39, 50), slide, slope)
+}

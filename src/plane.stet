@@ -1,4 +1,7 @@
 // Whole-number geometry on a flat map.
+part proofs/plane
+
+import ./window { Ratio }
 
 pub data Point { x: Int, y: Int }
 
@@ -10,6 +13,10 @@ pub data Offset { x: Distance, y: Distance }
 pub spec fn Offset.leads(self, from: Point, to: Point) -> Bool {
   from.x + @x == to.x and from.y + @y == to.y
 }
+
+pub fn Offset.reversed(self) -> Offset { Offset { x: -@x, y: -@y } }
+
+pub fn Point.offset(self) -> Offset { Offset { x: @x, y: @y } }
 
 pub fn Point.offset_to(self, other: Point) -> Offset {
   Offset { x: i128(other.x) - @x, y: i128(other.y) - @y }
@@ -88,6 +95,27 @@ pub fn Bounds.swept(self, from: Offset, to: Offset) -> Bounds {
   }
 }
 
+// Whether these lie wholly to one side of the line through `from` and `to`. If the numbers are too
+// large to tell quickly, it says no, which leaves the question to exact arithmetic.
+pub fn Bounds.surely_misses_line(self, from: Offset, to: Offset) -> Bool {
+  claim every along: Ratio {
+    if result { not @holds_point(along, from, to) }
+  } by {
+    a_point_is_on_its_line(self, along, from, to)
+  }
+
+  // Measured from `from`, a point is on the line if its x times the rise is its y times the run.
+  (low_x, high_x) = scaled(@left - from.x, @right - from.x, to.y - from.y) else return false
+  (low_y, high_y) = scaled(@bottom - from.y, @top - from.y, to.x - from.x) else return false
+  high_x < low_y or high_y < low_x
+}
+
+// Returns both ends of a range times `factor`, lowest first, or none if they don't fit.
+fn scaled(low: i128, high: i128, factor: i128) -> (i128, i128)? {
+  (a, b) = (try low.checked_mul(factor), try high.checked_mul(factor))
+  (min(a, b), max(a, b))
+}
+
 // Returns the bounds of some segments, of which there must be at least one.
 pub fn bounds_around(segments: [Segment]) -> Bounds {
   require not segments.is_empty()
@@ -109,4 +137,12 @@ pub fn bounds_around(segments: [Segment]) -> Bounds {
 
 pub spec fn Bounds.holds(self, inner: Bounds) -> Bool {
   @left <= inner.left and inner.right <= @right and @bottom <= inner.bottom and inner.top <= @top
+}
+
+// Whether these hold the point that's `along` the way from `from` to `to`.
+pub spec fn Bounds.holds_point(self, along: Ratio, from: Offset, to: Offset) -> Bool {
+  scale = along.denominator
+  scale > 0
+    and @left * scale <= along.between(from.x, to.x) <= @right * scale
+    and @bottom * scale <= along.between(from.y, to.y) <= @top * scale
 }

@@ -101,3 +101,21 @@ proof fn far_edges_stay_clear(edge: Segment, slide: Slide, bounds: Bounds) {
     meeting_overlaps_bounds(meeting, edge, slide, fixed)
   }
 }
+
+proof fn meeting_is_on_both_lines(meeting: Meeting, edge: Segment, slide: Slide, fixed: Segment) {
+  require meeting.happens(edge, slide, fixed)
+
+  spec on_edge = meeting.fraction(meeting.along_edge)
+  spec on_fixed = meeting.fraction(meeting.along_fixed)
+  spec edge_sweep = edge.bounds().swept(slide.from, slide.to)
+  spec fixed_sweep = fixed.bounds().swept(slide.from.reversed(), slide.to.reversed())
+  claim edge_sweep.holds_point(on_fixed, fixed.from.offset(), fixed.to.offset())
+  claim fixed_sweep.holds_point(on_edge, edge.from.offset(), edge.to.offset())
+
+  stays_between(on_edge, edge.from.x, edge.to.x)
+  stays_between(on_edge, edge.from.y, edge.to.y)
+  stays_between(on_fixed, fixed.from.x, fixed.to.x)
+  stays_between(on_fixed, fixed.from.y, fixed.to.y)
+  stays_between(meeting.instant(), slide.from.x, slide.to.x)
+  stays_between(meeting.instant(), slide.from.y, slide.to.y)
+}
