@@ -200,7 +200,7 @@ fn stormy_spans(forecast: Forecast, place: Place) -> List<Span> {
   claim every span in result { forecast.minutes().holds(span) }
 
   bounds = bounds_around(place.segments)
-  var found = List<Span>()
+  var found = List<Span>(), known_cover: Bool? = none
   for at in 0..forecast.leg_count() {
     invariant every done in 0..at {
       shows_every_touch(found, forecast.outline, forecast.leg(done), place)
@@ -215,24 +215,61 @@ fn stormy_spans(forecast: Forecast, place: Place) -> List<Span> {
     }
 
     invariant every span in found { forecast.minutes().holds(span) }
+    invariant if known_cover is some(known) {
+      at > 0
+        and known == is_covered(place, forecast.outline, forecast.leg(at - 1).slide, Ratio.one())
+    }
 
     leg = forecast.leg(at)
+    proof cover_carries_over(forecast, at, place)
     proof far_places_are_never_covered(found, forecast.outline, leg, place, bounds)
     if forecast.outline.bounds.swept(leg.slide.from, leg.slide.to).overlaps(bounds) {
-      found.append(spans_on_leg(forecast.outline, leg, place))
+      found.append(spans_on_leg(forecast.outline, leg, place, edit known_cover))
+    } else {
+      known_cover = none
     }
   }
 
   merge(found)
 }
 
-fn spans_on_leg(outline: Outline, leg: Leg, place: Place) -> List<Span> {
+// `known_cover` says whether the storm is over the place as the leg starts, if that's known, and is
+// left saying the same of its end. That saves looking again on every leg that has no touch.
+fn spans_on_leg(outline: Outline, leg: Leg, place: Place, edit known_cover: Bool?) -> List<Span> {
+  proved require if known_cover is some(known) {
+    known == is_covered(place, outline, leg.slide, Ratio.zero())
+  }
+
+  claim if known_cover is some(known) {
+    known == is_covered(place, outline, leg.slide, Ratio.one())
+  }
+
   claim shows_every_touch(result, outline, leg, place)
   claim shows_all_cover(result, outline, leg, place)
   claim every span in result { is_needed(span, outline, leg, place) }
   claim every span in result { leg.minutes.holds(span) }
 
   on_edge = spans_on_edge(outline, leg, place)
+  if not on_edge.is_empty() {
+    known_cover = none
+    return with_gaps_inside(on_edge, outline, leg, place)
+  }
+
+  proof an_untouched_leg_is_all_on_one_side(outline, leg, place)
+  is_inside = known_cover else lies_inside(leg.minutes, outline, leg, place)
+  known_cover = is_inside
+  if is_inside { [leg.minutes] } else { [] }
+}
+
+fn with_gaps_inside(on_edge: [Span], outline: Outline, leg: Leg, place: Place) -> List<Span> {
+  proved require shows_every_touch(on_edge, outline, leg, place) and are_apart(on_edge)
+  proved require every span in on_edge { is_needed(span, outline, leg, place) }
+  proved require every span in on_edge { leg.minutes.holds(span) }
+  claim shows_every_touch(result, outline, leg, place)
+  claim shows_all_cover(result, outline, leg, place)
+  claim every span in result { is_needed(span, outline, leg, place) }
+  claim every span in result { leg.minutes.holds(span) }
+
   between = gaps(on_edge, leg.minutes)
   inside = gaps_inside(between, outline, leg, place)
   proof edges_and_gaps_show_all_cover(on_edge, between, inside, outline, leg, place)
@@ -252,9 +289,13 @@ fn gaps_inside(between: [Span], outline: Outline, leg: Leg, place: Place) -> Lis
     if is_inside_during(gap, outline, leg, place) { result.has(gap) }
   }
 
-  between.filter(gap => {
-    outline.surrounds(place.segments[0].from, leg.slide, half_a_minute_into(gap, leg.minutes))
-  })
+  between.filter(gap => lies_inside(gap, outline, leg, place))
+}
+
+fn lies_inside(gap: Span, outline: Outline, leg: Leg, place: Place) -> Bool {
+  claim result == is_inside_during(gap, outline, leg, place)
+
+  outline.surrounds(place.segments[0].from, leg.slide, half_a_minute_into(gap, leg.minutes))
 }
 
 // Returns the times in the leg at which the storm's edge touches the place.
@@ -324,7 +365,8 @@ fn is_over(outline: Outline, offset: Offset, place: Place) -> Bool {
   claim result == is_covered(place, outline, Slide { from: offset, to: offset }, Ratio.zero())
 
   standing = Leg { minutes: Span { first: 0, last: 1 }, slide: Slide { from: offset, to: offset } }
-  spans = spans_on_leg(outline, standing, place)
+  var known_cover: Bool? = none
+  spans = spans_on_leg(outline, standing, place, edit known_cover)
   proof a_standing_storm_is_shown(spans, outline, standing, place)
   not spans.is_empty()
 }

@@ -72,6 +72,53 @@ proof fn a_gap_is_all_on_one_side(
   }
 }
 
+proof fn an_untouched_leg_is_all_on_one_side(outline: Outline, leg: Leg, place: Place) {
+  require shows_every_touch([], outline, leg, place)
+
+  spec is_inside = is_inside_during(leg.minutes, outline, leg, place)
+  claim is_covered(place, outline, leg.slide, Ratio.zero()) == is_inside
+  claim is_covered(place, outline, leg.slide, Ratio.one()) == is_inside
+  claim shows_every_touch([leg.minutes], outline, leg, place)
+  claim if is_inside {
+    shows_all_cover([leg.minutes], outline, leg, place)
+      and is_needed(leg.minutes, outline, leg, place)
+  } else {
+    shows_all_cover([], outline, leg, place)
+  }
+
+  prove every instant: Ratio {
+    if instant.is_from_0_to_1() {
+      instant.falls_in(leg.minutes, leg.minutes)
+        and is_covered(place, outline, leg.slide, instant) == is_inside
+    }
+  } by {
+    a_gap_is_all_on_one_side(instant, leg.minutes, [], outline, leg, place)
+  }
+
+  if is_inside { a_gap_inside_is_needed(leg.minutes, [], outline, leg, place) }
+}
+
+proof fn cover_carries_over(forecast: Forecast, at: Int, place: Place) {
+  require 0 <= at < forecast.leg_count()
+  claim if at > 0 {
+    is_covered(place, forecast.outline, forecast.leg(at - 1).slide, Ratio.one())
+      == is_covered(place, forecast.outline, forecast.leg(at).slide, Ratio.zero())
+  }
+
+  if at > 0 {
+    (before, after) = (forecast.leg(at - 1).slide, forecast.leg(at).slide)
+    only_position_matters(
+      place,
+      forecast.outline,
+      after.from,
+      before,
+      Ratio.one(),
+      after,
+      Ratio.zero(),
+    )
+  }
+}
+
 // The minute of the leg that an instant is in.
 spec fn minute_of(instant: Ratio, leg: Leg) -> Int {
   require instant.is_from_0_to_1()
