@@ -37,7 +37,8 @@ sort -c -s -n -k 1,1 timetable
 sort timetable | cmp - expected
 [ "$(grep -c '^town  Clear' out)" = 10000 ]
 [ "$(grep -c 'arrives 7 min later$' out)" = 101 ]
-[ "$(grep -c 'clears 7 min later$' out)" = 101 ]
+[ "$(grep -c '  clears 7 min later$' out)" = 101 ]
+[ "$(grep -c 'visit [0-9]* clears 7 min later$' out)" = 99900 ]
 
 # Rewrites a forecast in clock times, with minute 0 at 23:50 UTC. All but the first are short.
 by_clock() {
