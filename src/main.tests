@@ -1292,3 +1292,38 @@ test "both marks under Was are explained, in order" with scenarios {
       == CommandResult { stdout: expected }
   })
 }
+
+test "a storm that dawdles, and then takes a long diagonal leg, still grazes a town"
+    with scenarios {
+  towns = """
+    town Ashby: 50,50
+    town Brook End: 1905,1805
+    town Carlow: 1906,1805
+    road Route 9: 3000,3100 2900,3200
+    """
+  latest = """
+    outline: 0,0 100,0 100,100 0,100
+    at 0: 0,0
+    at 5: 1,0
+    at 10: 1,1
+    at 15: 0,0
+    at 375: 3600,3600
+    """
+  expected = """
+    Forecast for minutes 0 to 375
+
+    Arrives  Clears  Kind  Place      Visit
+        <=0      20  town  Ashby      1 of 1
+        195     196  town  Brook End  1 of 1
+        315     315  road  Route 9    1 of 1
+
+    <= The storm is already there when the track starts.
+
+    Not reached by minute 375
+    town  Carlow
+
+    """
+  with_files(towns, latest, "", () => {
+    expect run_command("places latest") == CommandResult { stdout: expected }
+  })
+}
