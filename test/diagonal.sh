@@ -9,3 +9,18 @@ in_seconds roads north_east > out
 
 # This is the sum of the timetable that comes of trying every edge with every segment.
 [ "$(cksum < out)" = "3082133457 20372" ]
+
+# A storm that crosses the middle of the map at $1,$2 a minute, with a point every $3 minutes.
+crossing() {
+  round 50000 $((200000 - 180 * $1)) $((200000 - 180 * $2))
+  for m in $(seq -180 "$3" 180); do echo "at $m: $((200000 + m * $1)),$((200000 + m * $2))"; done
+}
+
+{ cat roads; towns 0; } > places
+for speed in '1000 1000' '-1000 1000' '-1200 -500' '300 -1300' '0 1000' '-1000 0'; do
+  crossing $speed 360 > one_leg
+  crossing $speed 120 > three_legs
+  in_seconds places one_leg > out
+  in_seconds places three_legs > expected
+  cmp out expected
+done

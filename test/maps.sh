@@ -1,12 +1,12 @@
 # Large storms and maps, in metres, for the scripts that test speed.
 
-# A ragged, round outline with 1,000 corners, and a radius of $1.
+# A ragged, round outline with 1,000 corners, and a radius of $1. It's around $2,$3, or else 0,0.
 round() {
-  awk -v radius="$1" 'BEGIN {
+  awk -v radius="$1" -v x="${2:-0}" -v y="${3:-0}" 'BEGIN {
     printf "outline:"
     for (i = 0; i < 1000; i++) {
       r = radius + i % 7 * radius / 500
-      printf " %d,%d", r * cos(i / 159.155), r * sin(i / 159.155)
+      printf " %d,%d", x + r * cos(i / 159.155), y + r * sin(i / 159.155)
     }
     print ""
   }'
