@@ -60,10 +60,20 @@ pub fn may_meet(moving: Bounds, slide: Slide, fixed: Bounds) -> Bool {
   claim every edge: Segment {
     if moving.holds(edge.bounds()) and not result { stays_clear(edge, slide, fixed) }
   } by {
-    far_edges_stay_clear(edge, slide, fixed)
+    prove every instant: Ratio {
+      if instant.is_from_0_to_1() { not bounds_meet_at(instant, moving, slide, fixed) }
+    } by {
+      stays_between(instant, slide.from.x, slide.to.x)
+      stays_between(instant, slide.from.y, slide.to.y)
+    }
+
+    far_edges_stay_clear(edge, moving, slide, fixed)
   }
 
-  moving.swept(slide.from, slide.to).overlaps(fixed)
+  if not moving.swept(slide.from, slide.to).overlaps(fixed) { return false }
+
+  // The bounds of a diagonal sweep take in much ground on each side that it never passes over.
+  not moving.offsets_onto(fixed).surely_misses_line(slide.from, slide.to)
 }
 
 // Returns the part of the slide in which `edge` touches `fixed`, or none if it never does.

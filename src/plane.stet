@@ -95,6 +95,16 @@ pub fn Bounds.swept(self, from: Offset, to: Offset) -> Bounds {
   }
 }
 
+// Returns the bounds of the offsets that these can be moved by, so as to overlap `other`.
+pub fn Bounds.offsets_onto(self, other: Bounds) -> Bounds {
+  Bounds {
+    left: other.left - @right,
+    right: other.right - @left,
+    bottom: other.bottom - @top,
+    top: other.top - @bottom,
+  }
+}
+
 // Whether these lie wholly to one side of the line through `from` and `to`. If the numbers are too
 // large to tell quickly, it says no, which leaves the question to exact arithmetic.
 pub fn Bounds.surely_misses_line(self, from: Offset, to: Offset) -> Bool {

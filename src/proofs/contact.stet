@@ -87,19 +87,39 @@ proof fn meeting_leaves_no_gap(meeting: Meeting, edge: Segment, slide: Slide, fi
   meeting_overlaps_bounds(meeting, edge, slide, fixed)
 }
 
-proof fn far_edges_stay_clear(edge: Segment, slide: Slide, bounds: Bounds) {
-  claim edge.bounds().swept(slide.from, slide.to).overlaps(bounds)
-    or stays_clear(edge, slide, bounds)
+spec fn bounds_meet_at(instant: Ratio, moving: Bounds, slide: Slide, fixed: Bounds) -> Bool {
+  (x, y) = (instant.between(slide.from.x, slide.to.x), instant.between(slide.from.y, slide.to.y))
+  scale = instant.denominator
+  (fixed.left - moving.right) * scale <= x <= (fixed.right - moving.left) * scale
+    and (fixed.bottom - moving.top) * scale <= y <= (fixed.top - moving.bottom) * scale
+}
+
+proof fn far_edges_stay_clear(edge: Segment, moving: Bounds, slide: Slide, bounds: Bounds) {
+  require moving.holds(edge.bounds())
+  require every instant: Ratio {
+    if instant.is_from_0_to_1() { not bounds_meet_at(instant, moving, slide, bounds) }
+  }
+
+  claim stays_clear(edge, slide, bounds)
 
   prove every fixed: Segment {
     every meeting: Meeting {
-      if meeting.happens(edge, slide, fixed) {
-        edge.bounds().swept(slide.from, slide.to).overlaps(fixed.bounds())
+      if bounds.holds(fixed.bounds()) and meeting.happens(edge, slide, fixed) {
+        bounds_meet_at(meeting.instant(), moving, slide, bounds)
       }
     }
   } by {
-    meeting_overlaps_bounds(meeting, edge, slide, fixed)
+    bounds_hold_every_point(moving, edge, meeting.fraction(meeting.along_edge))
+    bounds_hold_every_point(bounds, fixed, meeting.fraction(meeting.along_fixed))
   }
+}
+
+proof fn bounds_hold_every_point(bounds: Bounds, segment: Segment, fraction: Ratio) {
+  require bounds.holds(segment.bounds()), fraction.is_from_0_to_1()
+  claim bounds.holds_point(fraction, segment.from.offset(), segment.to.offset())
+
+  stays_between(fraction, segment.from.x, segment.to.x)
+  stays_between(fraction, segment.from.y, segment.to.y)
 }
 
 proof fn meeting_is_on_both_lines(meeting: Meeting, edge: Segment, slide: Slide, fixed: Segment) {
@@ -112,10 +132,8 @@ proof fn meeting_is_on_both_lines(meeting: Meeting, edge: Segment, slide: Slide,
   claim edge_sweep.holds_point(on_fixed, fixed.from.offset(), fixed.to.offset())
   claim fixed_sweep.holds_point(on_edge, edge.from.offset(), edge.to.offset())
 
-  stays_between(on_edge, edge.from.x, edge.to.x)
-  stays_between(on_edge, edge.from.y, edge.to.y)
-  stays_between(on_fixed, fixed.from.x, fixed.to.x)
-  stays_between(on_fixed, fixed.from.y, fixed.to.y)
+  bounds_hold_every_point(edge.bounds(), edge, on_edge)
+  bounds_hold_every_point(fixed.bounds(), fixed, on_fixed)
   stays_between(meeting.instant(), slide.from.x, slide.to.x)
   stays_between(meeting.instant(), slide.from.y, slide.to.y)
 }
