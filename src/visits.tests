@@ -1,7 +1,7 @@
 import random
 import ./changes { changes }
 import ./model { Printed }
-import ./scenes { random_scene }
+import ./scenes { random_point, random_scene }
 import ./forecast { TrackPoint }
 import ./plane { Point }
 
@@ -122,6 +122,27 @@ test "a map that's magnified as far as it can be has the same visits" (seed: u64
 
   line = scene.place + scene.place[scene.place.size - 1..]
   expect visits(large, road(line.map(((x, y)) => (x * scale, y * scale))))
+    == visits(storm(scene.corners, scene.track), road(line))
+}
+
+// The same line on a map that's `scale` times the size, with each side cut into that many pieces.
+fn cut_up(line: [(Int, Int)], scale: Int) -> List<(Int, Int)> {
+  List.filled_by((line.size - 1) * scale + 1, at => {
+    (from, to, step) = (line[at / scale], line[at.ceil_div(scale)], at % scale)
+    (from.0 * scale + (to.0 - from.0) * step, from.1 * scale + (to.1 - from.1) * step)
+  })
+}
+
+test "a storm and a road that are cut into several stretches have the same visits" (seed: u64) {
+  var rng = random.new(seed)
+  (scene, scale) = (random_scene(edit rng), 8 + rng.below(8))
+  fine = storm(
+    cut_up(scene.corners + scene.corners[..1], scale),
+    scene.track.map(((minute, x, y)) => (minute, x * scale, y * scale)),
+  )
+
+  line = List.filled_by(5, _ => random_point(edit rng, 5))
+  expect visits(fine, road(cut_up(line, scale)))
     == visits(storm(scene.corners, scene.track), road(line))
 }
 
