@@ -56,7 +56,7 @@ pub spec fn stays_clear(edge: Segment, slide: Slide, bounds: Bounds) -> Bool {
 }
 
 // A quick test of whether anything within `moving` could slide onto anything within `fixed`.
-pub fn may_meet(moving: Bounds, slide: Slide, fixed: Bounds) -> Bool {
+pub inline fn may_meet(moving: Bounds, slide: Slide, fixed: Bounds) -> Bool {
   claim every edge: Segment {
     if moving.holds(edge.bounds()) and not result { stays_clear(edge, slide, fixed) }
   } by {
@@ -99,7 +99,7 @@ pub fn touching(edge: Segment, slide: Slide, fixed: Segment) -> Window? {
 }
 
 // The quick test for two segments. A long, slanting one has wide bounds, so its line is tried too.
-fn may_touch(edge: Segment, slide: Slide, fixed: Segment) -> Bool {
+inline fn may_touch(edge: Segment, slide: Slide, fixed: Segment) -> Bool {
   claim every meeting: Meeting {
     if meeting.happens(edge, slide, fixed) { result }
   } by {
@@ -116,7 +116,9 @@ fn may_touch(edge: Segment, slide: Slide, fixed: Segment) -> Bool {
 }
 
 pub fn touches_at_rest(a: Segment, b: Segment) -> Bool {
-  touching(a, Slide { from: no_offset, to: no_offset }, b) is not none
+  // An outline can have millions of pairs to try, and the bounds save a call for nearly all.
+  a.bounds().overlaps(b.bounds())
+    and touching(a, Slide { from: no_offset, to: no_offset }, b) is not none
 }
 
 fn overlap_on_every_axis(edge: Segment, slide: Slide, fixed: Segment) -> Window? {

@@ -92,7 +92,6 @@ pub fn Outline.edges_near(self, slide: Slide, bounds: Bounds) -> List<Segment> {
   claim every edge in result { @edges.has(edge) }
   claim every edge in @edges { result.has(edge) or stays_clear(edge, slide, bounds) }
 
-  if not may_meet(@bounds, slide, bounds) { return [] }
   @arcs.flat_map(arc => arc.edges_near(slide, bounds))
 }
 

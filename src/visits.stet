@@ -305,7 +305,15 @@ fn spans_on_edge(outline: Outline, leg: Leg, place: Place) -> List<Span> {
   claim every span in result { leg.minutes.holds(span) }
   claim every span in result { is_needed(span, outline, leg, place) }
 
-  contacts = stretches(place.segments).flat_map(stretch => stretch_contacts(outline, leg, stretch))
+  // Far segments go first, or a stretch's bounds could take in a storm that none of them is near.
+  reach = outline.bounds.swept(leg.slide.from, leg.slide.to)
+  in_reach = place.segments.filter(segment => reach.overlaps(segment.bounds()))
+  contacts = stretches(in_reach).flat_map(stretch => stretch_contacts(outline, leg, stretch))
+  prove every segment in in_reach {
+    every edge in outline.edges { shows_touches(contacts, edge, leg, segment) }
+  }
+
+  prove shows_every_touch(contacts, outline, leg, place)
   prove every span in contacts { is_needed(span, outline, leg, place) } by {
     a_touch_is_needed(span, outline, leg, place)
   }

@@ -24,3 +24,15 @@ for speed in '1000 1000' '-1000 1000' '-1200 -500' '300 -1300' '0 1000' '-1000 0
   in_seconds places three_legs > expected
   cmp out expected
 done
+
+# A small storm stays within the bounds of long diagonal roads, but never comes near them.
+awk 'BEGIN {
+  for (i = 0; i < 10000; i++) {
+    printf "road D%d:", i
+    for (k = 0; k < 30; k++) printf " %d,%d", i + 14000 * k, 14000 * k
+    print ""
+  }
+}' > diagonals
+{ round 5000 300000 20000; for m in $(seq 0 500); do echo "at $m: 0,$((100 * m))"; done; } > aside
+in_seconds diagonals aside > out
+[ "$(grep -c '^road  D' out)" = 10000 ]
