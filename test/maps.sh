@@ -54,5 +54,5 @@ towns() {
 
 # Runs the built program, $PROGRAM. A job needs a few seconds, and the rest is for a slow machine.
 in_seconds() {
-  timeout 30 "$PROGRAM" "$@" || { echo "failed, or took over 30 s: $*" >&2; return 1; }
+  timeout 60 "$PROGRAM" "$@" || { echo "failed, or took over a minute: $*" >&2; return 1; }
 }
