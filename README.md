@@ -231,6 +231,17 @@ follows the heading. "No changes" still means that there are none at all.
 MINUTES is a whole number from 0 to 60, with either kind of time. Anything else, or `--tolerance`
 without `--previous`, is a wrong command line, whatever the files hold.
 
+## What the input can't settle
+
+- A storm that has already crossed a place can read as "now not reached". A town that was 10 to 20
+  is told that if the storm has sped up, and is beyond it when the new track starts at minute 9.
+- A short time knows nothing of a clock change. `at 03:15` after `at 2027-03-14 01:45 UTC-06:00` is
+  90 minutes later, even if the clocks went forward in between. Write a full time after a change.
+- `at 1445` is a bare minute, and not 14:45. So `at 1515` is 70 minutes after it.
+- A file that's cut short or badly joined may be accepted. `at 60: 60,60` cut to `at 60: 60,6` is
+  still a track point, and a road that has lost its last points is still a road. If a file ends in a
+  comment with no line break, the first line of one that's joined to it becomes part of the comment.
+
 ## What's proved
 
 A *contact* is an instant of the track at which some point of a place is on the storm's edge or
@@ -335,5 +346,7 @@ Most of these are compared with slow models that use none of the program's code.
 - That an outline is refused just when it touches itself.
 - That nothing panics, on damaged files and on the largest numbers.
 - A large run, with 100,000 visits from an outline of 4,002 corners, in both kinds of time. Another
-  has a tolerance, and 100,000 towns. Both storms move due east. A diagonal track can be far slower,
-  as REVIEWS.md shows.
+  has a tolerance, and 100,000 towns.
+- That large jobs take seconds and not minutes. A storm of 1,000 corners crosses 1,000 roads of 200
+  points, and 50,000 towns, both on a slow track of 577 points and on one long leg in each of six
+  directions.
