@@ -63,6 +63,7 @@ pub inline fn may_meet(moving: Bounds, slide: Slide, fixed: Bounds) -> Bool {
     prove every instant: Ratio {
       if instant.is_from_0_to_1() { not bounds_meet_at(instant, moving, slide, fixed) }
     } by {
+      // At any instant, the slide is between its two ends, both east and north.
       stays_between(instant, slide.from.x, slide.to.x)
       stays_between(instant, slide.from.y, slide.to.y)
     }

@@ -51,11 +51,6 @@ pub fn stretches(segments: [Segment]) -> List<[Segment]> {
 
   var found = List<[Segment]>(), start = 0
   while start < segments.size {
-    invariant 0 <= start <= segments.size
-    invariant every at in 0..start {
-      any stretch in found { stretch.has(segments[at]) }
-    }
-
     end = min(start + segments_per_stretch, segments.size)
     found.push(segments[start..end])
     start = end

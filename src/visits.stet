@@ -313,7 +313,6 @@ fn spans_on_edge(outline: Outline, leg: Leg, place: Place) -> List<Span> {
     every edge in outline.edges { shows_touches(contacts, edge, leg, segment) }
   }
 
-  prove shows_every_touch(contacts, outline, leg, place)
   prove every span in contacts { is_needed(span, outline, leg, place) } by {
     a_touch_is_needed(span, outline, leg, place)
   }

@@ -117,9 +117,6 @@ proof fn far_edges_stay_clear(edge: Segment, moving: Bounds, slide: Slide, bound
 proof fn bounds_hold_every_point(bounds: Bounds, segment: Segment, fraction: Ratio) {
   require bounds.holds(segment.bounds()), fraction.is_from_0_to_1()
   claim bounds.holds_point(fraction, segment.from.offset(), segment.to.offset())
-
-  stays_between(fraction, segment.from.x, segment.to.x)
-  stays_between(fraction, segment.from.y, segment.to.y)
 }
 
 proof fn meeting_is_on_both_lines(meeting: Meeting, edge: Segment, slide: Slide, fixed: Segment) {
