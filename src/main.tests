@@ -7,7 +7,27 @@ import ./scenes {
   clock_lines, nudged, random_ahead, random_clock, random_scene, random_sites, random_tolerance,
 }
 
-const places = """
+// The files that a run starts with. Each is on the simulated disk under the name of its field.
+data Files { places: Text = "", latest: Text = "", earlier: Text = "" }
+
+fn with_files(files: Files, scene: fn()) {
+  named = [
+    ("places", files.places.bytes),
+    ("latest", files.latest.bytes),
+    ("earlier", files.earlier.bytes),
+  ]
+  scenarios.run(main, autostart: false, files: named, scene)
+}
+
+// Compares the two forecasts, and returns all that's printed below the timetable.
+fn printed_changes(options: Str = "") -> Text {
+  timetable = run_command("places latest").stdout
+  whole = run_command("places latest --previous earlier {options}")
+  expect (whole.exit_code, whole.stderr) == (0, "")
+  whole.stdout.strip_prefix("{timetable}\n") else panic("the timetable comes first, unchanged")
+}
+
+const five_places = """
   town Far: 100,5
   town Notch: 20,5
   road Ring: 25,-5 25,1 40,1
@@ -21,90 +41,6 @@ const fork = """
   at 0: 0,0
   at 15: 30,0
   """
-
-fn with_tool(scene: fn()) {
-  scenarios.run(main, autostart: false, files: [("places", places), ("fork", fork)], scene)
-}
-
-test "the timetable is in order of arrival" with scenarios {
-  expected = """
-    Forecast for minutes 0 to 15
-
-    Arrives  Clears  Kind  Place  Visit
-        <=0       1  town  Home   1 of 1
-          5       6  town  Notch  1 of 2
-          7    >=15  road  Ring   1 of 1
-          9      10  town  Notch  2 of 2
-
-    <= The storm is already there when the track starts.
-    >= The storm is still there when the track ends.
-
-    Not reached by minute 15
-    town  Far
-    town  Aside
-
-    """
-  with_tool(() => {
-    expect run_command("places fork") == CommandResult { stdout: expected }
-  })
-}
-
-// Runs the command with --previous, and returns what follows the usual report.
-fn changes_from(previous: Str) -> Text {
-  write_file("previous", previous)
-  usual = run_command("places fork").stdout
-  whole = run_command("places fork --previous previous").stdout
-  whole.strip_prefix("{usual}\n") else panic("the timetable comes first, unchanged")
-}
-
-test "changes from a slower storm follow the timetable" with scenarios {
-  expected = """
-    Changes from the previous forecast (minutes -10 to 100)
-    Kind  Place  Was          Now        Change
-    town  Far    90 to >=100  none       the track ends too soon to show the visit at 90
-    town  Notch  10 to 20     5 to 6     arrives 5 min earlier
-                              9 to 10    clears 10 min earlier
-                                         2 visits instead of 1
-                                         the track ends too soon to rule out a visit after 15
-    road  Ring   15 to 40     7 to >=15  arrives 8 min earlier
-                                         clearing time isn't known
-
-    """
-  slower = "outline: -10,0 0,0 0,10 -10,10\nat -10: 0,0\nat 100: 110,0"
-  with_tool(() => { expect changes_from(slower) == expected })
-}
-
-test "changes from a storm that went north" with scenarios {
-  expected = """
-    Changes from the previous forecast (minutes -20 to 10)
-    Kind  Place  Was           Now        Change
-    town  Notch  none          5 to 6     newly in the path
-                               9 to 10
-    road  Ring   none          7 to >=15  newly in the path
-    town  Home   <=-20 to -19  <=0 to 1   clears 20 min later
-    town  Aside  9 to >=10     none       now not reached by minute 15
-
-    """
-  north = "outline: 0,0 2,0 2,2 0,2\nat -20: 0,0\nat 0: 0,49\nat 10: 20,49"
-  with_tool(() => { expect changes_from(north) == expected })
-}
-
-test "a forecast has no changes from itself" with scenarios {
-  with_tool(() => {
-    expect changes_from(fork) == "No changes from the previous forecast (minutes 0 to 15)\n"
-  })
-}
-
-// Runs the command on a reissued forecast, and returns the table of changes below its title.
-fn reissue(place_lines: Str, earlier: Str, latest: Str) -> Text {
-  write_file("places", place_lines)
-  write_file("earlier", earlier)
-  write_file("latest", latest)
-  printed = run_command("places latest --previous earlier")
-  expect printed.exit_code == 0
-  (_, some(rows)) = printed.stdout.cut_text(")\n") else panic("the title ends with its minutes")
-  rows
-}
 
 // A track that runs east by 1 a minute, from `x` at minute `first`.
 fn eastward(x: Int, first: Int, last: Int) -> Text {
@@ -124,47 +60,124 @@ fn fork_from(x: Int, first: Int, last: Int) -> Text {
 const ashby = "town Ashby: 20,5"
 const loop_road = "road Loop: 20,5 20,50 80,50 80,5"
 
+const square = "outline: 0,0 10,0 10,10 0,10"
+const by_clock = "{square}\nat 2027-06-14 14:00 UTC: 0,0\nat 14:30: 30,0\n"
+
+test "the timetable is in order of arrival" with scenarios {
+  expected = """
+    Forecast for minutes 0 to 15
+
+    Arrives  Clears  Kind  Place  Visit
+        <=0       1  town  Home   1 of 1
+          5       6  town  Notch  1 of 2
+          7    >=15  road  Ring   1 of 1
+          9      10  town  Notch  2 of 2
+
+    <= The storm is already there when the track starts.
+    >= The storm is still there when the track ends.
+
+    Not reached by minute 15
+    town  Far
+    town  Aside
+
+    """
+  with_files(Files { places: five_places, latest: fork }, () => {
+    expect run_command("places latest") == CommandResult { stdout: expected }
+  })
+}
+
+test "changes from a slower storm follow the timetable" with scenarios {
+  expected = """
+    Changes from the previous forecast (minutes -10 to 100)
+    Kind  Place  Was          Now        Change
+    town  Far    90 to >=100  none       the track ends too soon to show the visit at 90
+    town  Notch  10 to 20     5 to 6     arrives 5 min earlier
+                              9 to 10    clears 10 min earlier
+                                         2 visits instead of 1
+                                         the track ends too soon to rule out a visit after 15
+    road  Ring   15 to 40     7 to >=15  arrives 8 min earlier
+                                         clearing time isn't known
+
+    """
+  slower = "outline: -10,0 0,0 0,10 -10,10\nat -10: 0,0\nat 100: 110,0"
+  files = Files { places: five_places, latest: fork, earlier: slower }
+  with_files(files, () => { expect printed_changes() == expected })
+}
+
+test "changes from a storm that went north" with scenarios {
+  expected = """
+    Changes from the previous forecast (minutes -20 to 10)
+    Kind  Place  Was           Now        Change
+    town  Notch  none          5 to 6     newly in the path
+                               9 to 10
+    road  Ring   none          7 to >=15  newly in the path
+    town  Home   <=-20 to -19  <=0 to 1   clears 20 min later
+    town  Aside  9 to >=10     none       now not reached by minute 15
+
+    """
+  north = "outline: 0,0 2,0 2,2 0,2\nat -20: 0,0\nat 0: 0,49\nat 10: 20,49"
+  files = Files { places: five_places, latest: fork, earlier: north }
+  with_files(files, () => { expect printed_changes() == expected })
+}
+
+test "a forecast has no changes from itself" with scenarios {
+  files = Files { places: five_places, latest: fork, earlier: fork }
+  with_files(files, () => {
+    expect printed_changes() == "No changes from the previous forecast (minutes 0 to 15)\n"
+  })
+}
+
 test "a storm that runs early has cleared once, and comes back earlier" with scenarios {
   expected = """
+    Changes from the previous forecast (minutes 0 to 40)
     Kind  Place  Was              Now       Change
     town  Ashby  10 to 12 (past)  16 to 18  now clear at minute 11
                  18 to 20                   arrives 2 min earlier
                                             clears 2 min earlier
 
     """
-  with_tool(() => {
-    expect reissue(ashby, fork_from(0, 0, 40), fork_from(13, 11, 41)) == expected
-  })
+  files = Files { places: ashby, latest: fork_from(13, 11, 41), earlier: fork_from(0, 0, 40) }
+  with_files(files, () => { expect printed_changes() == expected })
 }
 
 test "a place that the storm has already crossed is clear, and not called off" with scenarios {
   expected = """
+    Changes from the previous forecast (minutes 0 to 50)
     Kind  Place   Was              Now       Change
     town  Ashby   10 to 20 (past)  none      now clear at minute 15
     town  Carlow  30 to 40         23 to 33  arrives 7 min earlier
                                              clears 7 min earlier
 
     """
-  with_tool(() => {
-    expect reissue("{ashby}\ntown Carlow: 40,5", square_from(0, 0, 50), square_from(22, 15, 45))
-      == expected
-  })
+  files = Files {
+    places: "{ashby}\ntown Carlow: 40,5",
+    latest: square_from(22, 15, 45),
+    earlier: square_from(0, 0, 50),
+  }
+
+  with_files(files, () => { expect printed_changes() == expected })
 }
 
 test "a visit ends early, and the next is beyond the track" with scenarios {
   expected = """
+    Changes from the previous forecast (minutes 0 to 90)
     Kind  Place  Was              Now   Change
     road  Loop   10 to 20 (past)  none  now clear at minute 15
                  70 to 80               the track ends too soon to show the visit at 70
 
     """
-  with_tool(() => {
-    expect reissue(loop_road, square_from(0, 0, 90), square_from(22, 15, 60)) == expected
-  })
+  files = Files {
+    places: loop_road,
+    latest: square_from(22, 15, 60),
+    earlier: square_from(0, 0, 90),
+  }
+
+  with_files(files, () => { expect printed_changes() == expected })
 }
 
 test "a visit that was due to have begun is only late, if none has gone" with scenarios {
   expected = """
+    Changes from the previous forecast (minutes 0 to 40)
     Kind  Place  Was       Now       Change
     town  Ashby  10 to 12  12 to 14  arrives 2 min later
                  18 to 20  20 to 22  clears 2 min later
@@ -172,39 +185,48 @@ test "a visit that was due to have begun is only late, if none has gone" with sc
                                      visit 1 clears 2 min later
 
     """
-  with_tool(() => {
-    expect reissue(ashby, fork_from(0, 0, 40), fork_from(9, 11, 41)) == expected
-  })
+  files = Files { places: ashby, latest: fork_from(9, 11, 41), earlier: fork_from(0, 0, 40) }
+  with_files(files, () => { expect printed_changes() == expected })
 }
 
 test "a visit beyond the track doesn't make a late one look ended" with scenarios {
   expected = """
+    Changes from the previous forecast (minutes 0 to 90)
     Kind  Place  Was       Now       Change
     road  Loop   10 to 20  18 to 28  arrives 8 min later
                  70 to 80            clears 8 min later
                                      the track ends too soon to show the visit at 70
 
     """
-  with_tool(() => {
-    expect reissue(loop_road, square_from(0, 0, 90), square_from(7, 15, 60)) == expected
-  })
+  files = Files {
+    places: loop_road,
+    latest: square_from(7, 15, 60),
+    earlier: square_from(0, 0, 90),
+  }
+
+  with_files(files, () => { expect printed_changes() == expected })
 }
 
 test "a storm that lingers clears later, and isn't new" with scenarios {
   expected = """
+    Changes from the previous forecast (minutes 0 to 40)
     Kind  Place    Was       Now         Change
     town  Ashby    10 to 20  <=22 to 25  clears 5 min later
     town  Dunmore  none      55 to 65    newly in the path
 
     """
-  with_tool(() => {
-    expect reissue("{ashby}\ntown Dunmore: 60,5", square_from(0, 0, 40), square_from(17, 22, 72))
-      == expected
-  })
+  files = Files {
+    places: "{ashby}\ntown Dunmore: 60,5",
+    latest: square_from(17, 22, 72),
+    earlier: square_from(0, 0, 40),
+  }
+
+  with_files(files, () => { expect printed_changes() == expected })
 }
 
 test "a storm whose visits are all late arrives later" with scenarios {
   expected = """
+    Changes from the previous forecast (minutes 0 to 40)
     Kind  Place  Was       Now       Change
     town  Ashby  10 to 12  30 to 32  arrives 20 min later
                  18 to 20  38 to 40  clears 20 min later
@@ -212,39 +234,39 @@ test "a storm whose visits are all late arrives later" with scenarios {
                                      visit 1 clears 20 min later
 
     """
-  with_tool(() => {
-    expect reissue(ashby, fork_from(0, 0, 40), fork_from(5, 25, 55)) == expected
-  })
+  files = Files { places: ashby, latest: fork_from(5, 25, 55), earlier: fork_from(0, 0, 40) }
+  with_files(files, () => { expect printed_changes() == expected })
 }
 
 test "a late visit is compared with the last old one" with scenarios {
   expected = """
+    Changes from the previous forecast (minutes 0 to 40)
     Kind  Place  Was              Now       Change
     town  Ashby  10 to 12 (past)  25 to 27  arrives 7 min later
                  18 to 20                   clears 7 min later
 
     """
-  with_tool(() => {
-    expect reissue(ashby, fork_from(0, 0, 40), fork_from(15, 22, 52)) == expected
-  })
+  files = Files { places: ashby, latest: fork_from(15, 22, 52), earlier: fork_from(0, 0, 40) }
+  with_files(files, () => { expect printed_changes() == expected })
 }
 
 test "a track that starts in a break which was rounded shut reports a later arrival"
     with scenarios {
   expected = """
+    Changes from the previous forecast (minutes 0 to 10)
     Kind  Place  Was     Now     Change
     town  Ashby  2 to 6  4 to 6  arrives 2 min later
 
     """
   earlier = "outline: 0,0 10,0 10,10 8,10 8,2 2,2 2,10 0,10\nat 0: 0,0\nat 10: 40,0"
   latest = "outline: 16,0 26,0 26,10 24,10 24,2 18,2 18,10 16,10\nat 4: 16,0\nat 10: 40,0"
-  with_tool(() => {
-    expect reissue("town Ashby: 21,5", earlier, latest) == expected
-  })
+  files = Files { places: "town Ashby: 21,5", latest, earlier }
+  with_files(files, () => { expect printed_changes() == expected })
 }
 
 test "a visit beyond the track is compared, if the new track has a visit to spare" with scenarios {
   expected = """
+    Changes from the previous forecast (minutes 0 to 90)
     Kind  Place  Was       Now       Change
     road  Loop   10 to 20  10 to 12  clears 60 min earlier
                  70 to 80  18 to 20  the breaks between visits have moved
@@ -252,63 +274,77 @@ test "a visit beyond the track is compared, if the new track has a visit to spar
                                      the track ends too soon to rule out a visit after 60
 
     """
-  with_tool(() => {
-    expect reissue(loop_road, square_from(0, 0, 90), fork_from(5, 5, 60)) == expected
-  })
+  files = Files { places: loop_road, latest: fork_from(5, 5, 60), earlier: square_from(0, 0, 90) }
+  with_files(files, () => { expect printed_changes() == expected })
 }
 
 test "a slow storm that hasn't arrived when a short track ends isn't ruled out" with scenarios {
   expected = """
+    Changes from the previous forecast (minutes 0 to 90)
     Kind  Place  Was              Now   Change
     town  Ashby  10 to 20 (past)  none  now clear at minute 11
                                         the track ends too soon to rule out a visit after 15
 
     """
-  with_tool(() => {
-    expect reissue(ashby, square_from(0, 0, 90), square_from(each(0, 4), 11, 15)) == expected
-  })
+  files = Files {
+    places: ashby,
+    latest: square_from(each(0, 4), 11, 15),
+    earlier: square_from(0, 0, 90),
+  }
+
+  with_files(files, () => { expect printed_changes() == expected })
 }
 
 test "a slow storm is only called clear, if it was due to clear by the track's end" with scenarios {
   expected = """
+    Changes from the previous forecast (minutes 0 to 90)
     Kind  Place  Was              Now   Change
     town  Ashby  10 to 20 (past)  none  now clear at minute 11
 
     """
-  with_tool(() => {
-    expect reissue(ashby, square_from(0, 0, 90), square_from(0, 11, 20)) == expected
-  })
+  files = Files { places: ashby, latest: square_from(0, 11, 20), earlier: square_from(0, 0, 90) }
+  with_files(files, () => { expect printed_changes() == expected })
 }
 
 test "a second visit that only a longer track shows is taken for a late one" with scenarios {
   expected = """
+    Changes from the previous forecast (minutes 0 to 50)
     Kind  Place  Was       Now       Change
     road  Loop   10 to 20  70 to 80  arrives 60 min later
                                      clears 60 min later
 
     """
-  with_tool(() => {
-    expect reissue(loop_road, square_from(0, 0, 50), square_from(30, 30, 90)) == expected
-  })
+  files = Files {
+    places: loop_road,
+    latest: square_from(30, 30, 90),
+    earlier: square_from(0, 0, 50),
+  }
+
+  with_files(files, () => { expect printed_changes() == expected })
 }
 
 test "a track that ends in a break which was rounded shut reports an earlier clearing"
     with scenarios {
   expected = """
+    Changes from the previous forecast (minutes 0 to 10)
     Kind  Place  Was     Now     Change
     town  Ashby  2 to 6  2 to 4  clears 2 min earlier
                                  the track ends too soon to rule out a visit after 4
 
     """
   start = "outline: 0,0 10,0 10,10 8,10 8,2 2,2 2,10 0,10\nat 0: 0,0"
-  with_tool(() => {
-    expect reissue("town Ashby: 21,5", "{start}\nat 10: 40,0", "{start}\nat 4: 16,0") == expected
-  })
+  files = Files {
+    places: "town Ashby: 21,5",
+    latest: "{start}\nat 4: 16,0",
+    earlier: "{start}\nat 10: 40,0",
+  }
+
+  with_files(files, () => { expect printed_changes() == expected })
 }
 
 test "a place that was due to clear after the new track's end is warned, and only once"
     with scenarios {
-  towns = """
+  places = """
     town Ashby: 60,5
     town Carlow: 61,5
     town Dunmore: 72,5
@@ -317,6 +353,7 @@ test "a place that was due to clear after the new track's end is warned, and onl
     town Garth: 88,5
     """
   expected = """
+    Changes from the previous forecast (minutes 0 to 90)
     Kind  Place     Was       Now         Change
     town  Ashby     50 to 60  35 to 45    arrives 15 min earlier
                                           clears 15 min earlier
@@ -333,28 +370,28 @@ test "a place that was due to clear after the new track's end is warned, and onl
     town  Garth     78 to 88  none        the track ends too soon to show the visit at 78
 
     """
-  with_tool(() => {
-    expect reissue(towns, square_from(0, 0, 90), square_from(30, 15, 60)) == expected
-  })
+  files = Files { places, latest: square_from(30, 15, 60), earlier: square_from(0, 0, 90) }
+  with_files(files, () => { expect printed_changes() == expected })
 }
 
 test "a place that's now not reached by the track's end needs no other warning" with scenarios {
-  towns = "town Ashby: 40,5\ntown Carlow: 65,5"
+  places = "town Ashby: 40,5\ntown Carlow: 65,5"
   expected = """
+    Changes from the previous forecast (minutes 0 to 90)
     Kind  Place   Was       Now       Change
     town  Ashby   30 to 40  40 to 50  arrives 10 min later
                                       clears 10 min later
     town  Carlow  55 to 65  none      now not reached by minute 60
 
     """
-  with_tool(() => {
-    expect reissue(towns, square_from(0, 0, 90), square_from(5, 15, 60)) == expected
-  })
+  files = Files { places, latest: square_from(5, 15, 60), earlier: square_from(0, 0, 90) }
+  with_files(files, () => { expect printed_changes() == expected })
 }
 
 test "an old clearing that's marked >= only earns a warning if it's after the new track's end"
     with scenarios {
   after_the_end = """
+    Changes from the previous forecast (minutes 0 to 61)
     Kind  Place  Was         Now       Change
     town  Ashby  56 to >=61  46 to 56  arrives 10 min earlier
                                        clears at least 5 min earlier
@@ -364,6 +401,7 @@ test "an old clearing that's marked >= only earns a warning if it's after the ne
 
     """
   at_the_end = """
+    Changes from the previous forecast (minutes 0 to 60)
     Kind  Place  Was         Now       Change
     town  Ashby  56 to >=60  46 to 56  arrives 10 min earlier
                                        clears at least 4 min earlier
@@ -371,41 +409,41 @@ test "an old clearing that's marked >= only earns a warning if it's after the ne
     >= The storm is still there when the previous track ends.
 
     """
-  (town, latest) = ("town Ashby: 66,5", square_from(25, 15, 60))
-  with_tool(() => {
-    expect reissue(town, square_from(0, 0, 61), latest) == after_the_end
-    expect reissue(town, square_from(0, 0, 60), latest) == at_the_end
+  (last, expected) = each((61, after_the_end), (60, at_the_end))
+  (latest, earlier) = (square_from(25, 15, 60), square_from(0, 0, last))
+  with_files(Files { places: "town Ashby: 66,5", latest, earlier }, () => {
+    expect printed_changes() == expected
   })
 }
 
 test "a storm that misses everything says so, and a name can't control the terminal"
     with scenarios {
-  with_tool(() => {
-    write_file("places", "town A\u{1b}[2J: 99,99")
-    expect run_command("places fork").stdout
+  files = Files { places: "town A\u{1b}[2J: 99,99", latest: fork }
+  with_files(files, () => {
+    expect run_command("places latest").stdout
       == "Forecast for minutes 0 to 15\n\nNot reached by minute 15\ntown  A\u{fffd}[2J\n"
   })
 }
 
 test "a mistake names its file and line, and no timetable is printed" with scenarios {
-  with_tool(() => {
+  with_files(Files { places: five_places, latest: fork }, () => {
     write_file("bad", "{fork}\nat 9: 0,0")
     expect run_command("places bad") == CommandResult {
       exit_code: 1,
       stderr: "stormline: bad:4: minute 9 isn't later than minute 15\n",
     }
 
-    expect run_command("places fork -p bad") == run_command("places bad")
+    expect run_command("places latest -p bad") == run_command("places bad")
     write_file("empty", "")
-    expect run_command("empty fork")
+    expect run_command("empty latest")
       == CommandResult { exit_code: 1, stderr: "stormline: empty: there are no towns or roads\n" }
   })
 }
 
 test "a byte that isn't UTF-8 is refused with its line" with scenarios {
-  with_tool(() => {
+  with_files(Files { places: five_places, latest: fork }, () => {
     write_file("places.txt", concat(["{ashby}\ntown Carlow: 40,5\ntown ", [0xc9], "vry: 30,5\n"]))
-    expect run_command("places.txt fork")
+    expect run_command("places.txt latest")
       == CommandResult { exit_code: 2, stderr: "stormline: places.txt:3: it isn't UTF-8 text\n" }
   })
 }
@@ -454,9 +492,9 @@ test "any file that isn't UTF-8 is refused at its first damaged line" (seed: u64
   var rng = random.new(seed)
   line = 1 + rng.below(12)
   contents = damaged_from(edit rng, line)
-  with_tool(() => {
+  with_files(Files { places: five_places, latest: fork }, () => {
     write_file("bad", contents)
-    for command in ["bad fork", "places bad", "places fork -p bad"] {
+    for command in ["bad latest", "places bad", "places latest -p bad"] {
       expect run_command(command)
         == CommandResult { exit_code: 2, stderr: "stormline: bad:{line}: it isn't UTF-8 text\n" }
     }
@@ -464,7 +502,7 @@ test "any file that isn't UTF-8 is refused at its first damaged line" (seed: u64
 }
 
 test "a file that can't be read, and a wrong command line" with scenarios {
-  with_tool(() => {
+  with_files(Files { places: five_places, latest: fork }, () => {
     expect run_command("places x")
       == CommandResult { exit_code: 2, stderr: "stormline: x: no such file or folder\n" }
     expect run_command("places").exit_code == 2
@@ -473,20 +511,15 @@ test "a file that can't be read, and a wrong command line" with scenarios {
 }
 
 test "lost output is a failure" with scenarios {
-  with_tool(() => {
-    process = start_command("places fork")
+  with_files(Files { places: five_places, latest: fork }, () => {
+    process = start_command("places latest")
     process.close_output()
     expect process.wait_for_exit(1m) == 3
   })
 }
 
-fn with_files(towns: Str, latest: Str, earlier: Str, scene: fn()) {
-  files = [("places", towns.bytes), ("latest", latest.bytes), ("earlier", earlier.bytes)]
-  scenarios.run(main, autostart: false, files: files, scene)
-}
-
 test "a track in clock times gives a timetable that runs past midnight" with scenarios {
-  towns = """
+  places = """
     town Ashby: 4,5
     town Brook End: 55,5
     town Carlow: 70,5
@@ -514,13 +547,13 @@ test "a track in clock times gives a timetable that runs past midnight" with sce
     town  Dunmore
 
     """
-  with_files(towns, latest, "", () => {
+  with_files(Files { places, latest }, () => {
     expect run_command("places latest") == CommandResult { stdout: expected }
   })
 }
 
 test "short times can run for days, and 2100 isn't a leap year" with scenarios {
-  towns = """
+  places = """
     town Ashby: 725,5
     town Brook End: 1460,5
     """
@@ -539,24 +572,22 @@ test "short times can run for days, and 2100 isn't a leap year" with scenarios {
     00:00+2d  00:10+2d  town  Brook End  1 of 1
 
     """
-  with_files(towns, latest, "", () => {
+  with_files(Files { places, latest }, () => {
     expect run_command("places latest") == CommandResult { stdout: expected }
   })
 }
 
-const square = "outline: 0,0 10,0 10,10 0,10"
-const by_clock = "{square}\nat 2027-06-14 14:00 UTC: 0,0\nat 14:30: 30,0\n"
-
 test "a short time that's out of order isn't taken for tomorrow" with scenarios {
   message = "14:20 has to be later than 14:30 by less than 12 hours, or have a date and a zone"
-  with_files(ashby, "{by_clock}at 14:20: 80,0\n", "", () => {
+  files = Files { places: ashby, latest: "{by_clock}at 14:20: 80,0\n" }
+  with_files(files, () => {
     expect run_command("places latest")
       == CommandResult { exit_code: 1, stderr: "stormline: latest:4: {message}\n" }
   })
 }
 
 test "forecasts from different zones and years are compared by their instants" with scenarios {
-  towns = """
+  places = """
     town Ashby: 24,5
     town Brook End: 60,5
     town Carlow: 70,1
@@ -589,13 +620,13 @@ test "forecasts from different zones and years are compared by their instants" w
     town  Carlow     00:45 to 00:55            none            now not reached by 01:15
 
     """
-  with_files(towns, latest, earlier, () => {
+  with_files(Files { places, latest, earlier }, () => {
     expect run_command("places latest --previous earlier") == CommandResult { stdout: expected }
   })
 }
 
 test "a storm hasn't changed because the clocks go back" with scenarios {
-  towns = """
+  places = """
     town Ashby: 30,5
     town Brook End: 75,5
     """
@@ -620,13 +651,19 @@ test "a storm hasn't changed because the clocks go back" with scenarios {
     No changes from the previous forecast (01:30 to 03:00)
 
     """
-  with_files(towns, latest, earlier, () => {
+  with_files(Files { places, latest, earlier }, () => {
     expect run_command("places latest --previous earlier") == CommandResult { stdout: expected }
   })
 }
 
 test "a previous forecast of the other kind is refused at its first track point" with scenarios {
-  with_files(ashby, by_clock, "# The last one.\n{square}\nat 0: 0,0\nat 30: 30,0\n", () => {
+  files = Files {
+    places: ashby,
+    latest: by_clock,
+    earlier: "# The last one.\n{square}\nat 0: 0,0\nat 30: 30,0\n",
+  }
+
+  with_files(files, () => {
     expect run_command("places latest --previous earlier") == CommandResult {
       exit_code: 1,
       stderr: "stormline: earlier:3: expected a clock time, as the new forecast has, "
@@ -642,7 +679,7 @@ test "a previous forecast of the other kind is refused at its first track point"
 }
 
 test "--zone gives the whole report in that zone" with scenarios {
-  towns = """
+  places = """
     town Carlow: 61,5
     town Dunmore: 95,5
     """
@@ -675,7 +712,7 @@ test "--zone gives the whole report in that zone" with scenarios {
     >= The storm is still there when the previous track ends.
 
     """
-  with_files(towns, latest, earlier, () => {
+  with_files(Files { places, latest, earlier }, () => {
     expect run_command("places latest --previous earlier --zone UTC-03:30")
       == CommandResult { stdout: expected }
   })
@@ -691,7 +728,8 @@ test "the zones that are written or printed in never change the instants" (seed:
   latest = clock_lines(edit rng, storm, own).join("\n")
   earlier = clock_lines(edit rng, before, other).join("\n")
   runs: List<(Text, WallClock)> = [("", own), (" --zone {shown.zone()}", shown)]
-  with_files(scenes.place_lines(sites).join("\n"), latest, earlier, () => {
+  files = Files { places: scenes.place_lines(sites).join("\n"), latest, earlier }
+  with_files(files, () => {
     for (option, clock) in runs {
       timetable = expected_timetable(sites, storm, clock)
       expect run_command("places latest -p earlier{option}")
@@ -701,7 +739,8 @@ test "the zones that are written or printed in never change the instants" (seed:
 }
 
 test "--zone is refused for bare minutes, unless a file has a mistake" with scenarios {
-  with_files(ashby, "{square}\nat 0:0,5\nat 14:30,5\n", by_clock, () => {
+  files = Files { places: ashby, latest: "{square}\nat 0:0,5\nat 14:30,5\n", earlier: by_clock }
+  with_files(files, () => {
     for previous in ["", " -p latest"] {
       expect run_command("places latest --zone UTC-05:00{previous}") == CommandResult {
         exit_code: 2,
@@ -718,7 +757,8 @@ test "--zone is refused for bare minutes, unless a file has a mistake" with scen
 
 test "a ZONE that isn't one is a wrong command line, whatever the files have" with scenarios {
   zone = each("CDT", "UTC+14:01", "UTC-5", "-05:00", "")
-  with_files(ashby, each(by_clock, "at"), "", () => {
+  files = Files { places: ashby, latest: each(by_clock, "at") }
+  with_files(files, () => {
     refusal = run_command("places latest --zone={zone}")
     expect (refusal.exit_code, refusal.stdout) == (2, "")
     expect refusal.stderr.contains("--zone")
@@ -726,7 +766,7 @@ test "a ZONE that isn't one is a wrong command line, whatever the files have" wi
 }
 
 test "the help shows the forms of clock times and zones" with scenarios {
-  with_tool(() => {
+  with_files(Files {}, () => {
     help = run_command("--help").stdout
     for form in [
       "at 2027-06-14 23:30 UTC-05:00: 15,10",
@@ -740,7 +780,7 @@ test "the help shows the forms of clock times and zones" with scenarios {
 }
 
 test "--tolerance leaves out small moves, and the columns fit what's left" with scenarios {
-  towns = """
+  places = """
     town Ashby: 5,5
     town Brook End: 15,5
     town Carlow: 30,5
@@ -778,14 +818,14 @@ test "--tolerance leaves out small moves, and the columns fit what's left" with 
     Left out: 2 places that moved by 2 min or less
 
     """
-  with_files(towns, latest, earlier, () => {
+  with_files(Files { places, latest, earlier }, () => {
     expect run_command("places latest --previous earlier --tolerance 2")
       == CommandResult { stdout: expected }
   })
 }
 
 test "if every place is left out, the count directly follows the heading" with scenarios {
-  towns = """
+  places = """
     town Ashby: 18,5
     town Carlow: 40,5
     """
@@ -808,14 +848,14 @@ test "if every place is left out, the count directly follows the heading" with s
     Left out: 2 places that moved by 1 min or less
 
     """
-  with_files(towns, latest, earlier, () => {
+  with_files(Files { places, latest, earlier }, () => {
     expect run_command("places latest --previous earlier --tolerance 1")
       == CommandResult { stdout: expected }
   })
 }
 
 test "a place that's now clear, or whose open time has changed, isn't left out" with scenarios {
-  towns = """
+  places = """
     town Ashby: 17,5
     town Brook End: 27,5
     town Carlow: 40,5
@@ -852,14 +892,14 @@ test "a place that's now clear, or whose open time has changed, isn't left out" 
     >= The storm is still there when the previous track ends.
 
     """
-  with_files(towns, latest, earlier, () => {
+  with_files(Files { places, latest, earlier }, () => {
     expect run_command("places latest --previous earlier --tolerance 5")
       == CommandResult { stdout: expected }
   })
 }
 
 test "a break that has moved by more than the tolerance keeps its place listed" with scenarios {
-  towns = """
+  places = """
     town Ashby: 30,4
     town Brook End: 30,16
     town Carlow: 30,10
@@ -891,14 +931,14 @@ test "a break that has moved by more than the tolerance keeps its place listed" 
     Left out: 1 place that moved by 2 min or less
 
     """
-  with_files(towns, latest, earlier, () => {
+  with_files(Files { places, latest, earlier }, () => {
     expect run_command("places latest --previous earlier --tolerance 2")
       == CommandResult { stdout: expected }
   })
 }
 
 test "--tolerance works in clock times" with scenarios {
-  towns = """
+  places = """
     town Ashby: 25,4
     town Brook End: 45,10
     town Carlow: 45,16
@@ -934,7 +974,7 @@ test "--tolerance works in clock times" with scenarios {
     Left out: 1 place that moved by 60 min or less
 
     """
-  with_files(towns, latest, earlier, () => {
+  with_files(Files { places, latest, earlier }, () => {
     expect run_command("places latest --previous earlier --zone UTC-05:00 --tolerance 60")
       == CommandResult { stdout: expected }
   })
@@ -950,10 +990,9 @@ test "a tolerance doesn't hide that the track ends too soon" with scenarios {
     Left out: 1 place that moved by 2 min or less
 
     """
-  towns = "town Ashby: 60,5\ntown Carlow: 61,5"
-  with_files(towns, square_from(17, 15, 60), square_from(0, 0, 90), () => {
-    expect run_command("places latest -p earlier --tolerance 2").stdout.ends_with(expected)
-  })
+  places = "town Ashby: 60,5\ntown Carlow: 61,5"
+  files = Files { places, latest: square_from(17, 15, 60), earlier: square_from(0, 0, 90) }
+  with_files(files, () => { expect printed_changes("--tolerance 2") == expected })
 }
 
 test "with a tolerance, a forecast still has no changes from itself" with scenarios {
@@ -967,7 +1006,13 @@ test "with a tolerance, a forecast still has no changes from itself" with scenar
 
     """
   minutes = each(0, 60)
-  with_files("town Carlow: 30,5", square_from(0, 0, 60), square_from(0, 0, 60), () => {
+  files = Files {
+    places: "town Carlow: 30,5",
+    latest: square_from(0, 0, 60),
+    earlier: square_from(0, 0, 60),
+  }
+
+  with_files(files, () => {
     expect run_command("places latest --previous earlier --tolerance {minutes}")
       == CommandResult { stdout: expected }
   })
@@ -982,7 +1027,8 @@ test "a tolerance leaves out the same places in any zone" (seed: u64) with scena
   earlier = clock_lines(edit rng, before, other).join("\n")
   timetable = expected_timetable(sites, storm, clock)
   expected = "{timetable}\n{expected_changes(sites, before, storm, clock, minutes)}"
-  with_files(scenes.place_lines(sites).join("\n"), latest, earlier, () => {
+  files = Files { places: scenes.place_lines(sites).join("\n"), latest, earlier }
+  with_files(files, () => {
     expect run_command("places latest -p earlier --tolerance {minutes}")
       == CommandResult { stdout: expected }
   })
@@ -990,7 +1036,13 @@ test "a tolerance leaves out the same places in any zone" (seed: u64) with scena
 
 test "MINUTES has to be a whole number from 0 to 60, whatever the files have" with scenarios {
   minutes = each("61", "-1", "1.5", "2m", "99999999999999999999", "", "61 --tolerance 2")
-  with_files(each(ashby, "town"), square_from(0, 0, 60), square_from(0, 0, 60), () => {
+  files = Files {
+    places: each(ashby, "town"),
+    latest: square_from(0, 0, 60),
+    earlier: square_from(0, 0, 60),
+  }
+
+  with_files(files, () => {
     refusal = run_command("places latest --previous earlier --tolerance {minutes}")
     expect (refusal.exit_code, refusal.stdout) == (2, "")
     expect refusal.stderr.contains("--tolerance")
@@ -999,7 +1051,8 @@ test "MINUTES has to be a whole number from 0 to 60, whatever the files have" wi
 
 test "--tolerance needs --previous, whatever the files have" with scenarios {
   minutes = each(0, 2)
-  with_files(each(ashby, "town Carlow 30,5"), square_from(0, 0, 60), "", () => {
+  files = Files { places: each(ashby, "town Carlow 30,5"), latest: square_from(0, 0, 60) }
+  with_files(files, () => {
     expect run_command("places latest --tolerance {minutes}") == CommandResult {
       exit_code: 2,
       stderr: "stormline: --tolerance needs --previous (see --help)\n",
@@ -1008,20 +1061,21 @@ test "--tolerance needs --previous, whatever the files have" with scenarios {
 }
 
 test "of two tolerances, the last is used" with scenarios {
-  with_files(ashby, square_from(1, 0, 60), square_from(0, 0, 60), () => {
+  files = Files { places: ashby, latest: square_from(1, 0, 60), earlier: square_from(0, 0, 60) }
+  with_files(files, () => {
     printed = run_command("places latest -p earlier --tolerance 5 --tolerance 2").stdout
     expect printed.ends_with("Left out: 1 place that moved by 2 min or less\n")
   })
 }
 
 test "the help shows --tolerance" with scenarios {
-  with_tool(() => {
+  with_files(Files {}, () => {
     expect run_command("--help").stdout.contains("--tolerance MINUTES")
   })
 }
 
 test "a storm that comes back sooner says by how much" with scenarios {
-  towns = "town Ashby: 0,5"
+  places = "town Ashby: 0,5"
   latest = """
     outline: -22,0 -12,0 -12,10 -22,10
     at 0: -12,0
@@ -1051,13 +1105,13 @@ test "a storm that comes back sooner says by how much" with scenarios {
                                      visit 2 arrives 28 min earlier
 
     """
-  with_files(towns, latest, earlier, () => {
+  with_files(Files { places, latest, earlier }, () => {
     expect run_command("places latest --previous earlier") == CommandResult { stdout: expected }
   })
 }
 
 test "the visits around a break are numbered as in the new timetable" with scenarios {
-  towns = "town Ashby: 0,5"
+  places = "town Ashby: 0,5"
   latest = """
     outline: 5,0 15,0 15,10 5,10
     at 25: 15,0
@@ -1093,13 +1147,13 @@ test "the visits around a break are numbered as in the new timetable" with scena
                                             visit 3 arrives 8 min earlier
 
     """
-  with_files(towns, latest, earlier, () => {
+  with_files(Files { places, latest, earlier }, () => {
     expect run_command("places latest --previous earlier") == CommandResult { stdout: expected }
   })
 }
 
 test "yesterday's forecast doesn't give a plain No changes" with scenarios {
-  towns = "town Ashby: 0,5"
+  places = "town Ashby: 0,5"
   latest = """
     outline: -210,0 -200,0 -200,10 -210,10
     at 2027-06-15 14:00 UTC: -200,0
@@ -1120,7 +1174,7 @@ test "yesterday's forecast doesn't give a plain No changes" with scenarios {
     No changes from the previous forecast (14:00-1d to 15:00-1d)
 
     """
-  with_files(towns, latest, earlier, () => {
+  with_files(Files { places, latest, earlier }, () => {
     expect run_command("places latest --previous earlier") == CommandResult { stdout: expected }
   })
 }
@@ -1129,16 +1183,20 @@ test "a previous track has to include the new track's first minute, if only just
   starts_late = "Check the files: the previous track starts after this one starts.\n"
   ends_early = "Check the files: the previous track ends before this one starts.\n"
   (first, last, line) = each((16, 60, starts_late), (15, 60, ""), (0, 15, ""), (0, 14, ends_early))
-  option = each("", " --tolerance 60")
-  with_files(ashby, square_from(16, 15, 60), square_from(first, first, last), () => {
-    printed = run_command("places latest -p earlier{option}")
-    expect printed.exit_code == 0
-    expect printed.stdout.contains("\n\n{line}Changes from")
+  option = each("", "--tolerance 60")
+  files = Files {
+    places: ashby,
+    latest: square_from(16, 15, 60),
+    earlier: square_from(first, first, last),
+  }
+
+  with_files(files, () => {
+    expect printed_changes(option).starts_with("{line}Changes from")
   })
 }
 
 test "swapped forecasts are remarked on, and a mark under Was is explained" with scenarios {
-  towns = """
+  places = """
     town Ashby: 14,10
     town Brook End: 42,24
     town Carlow: 60,14
@@ -1186,13 +1244,13 @@ test "swapped forecasts are remarked on, and a mark under Was is explained" with
     <= The storm is already there when the previous track starts.
 
     """
-  with_files(towns, latest, earlier, () => {
+  with_files(Files { places, latest, earlier }, () => {
     expect run_command("places latest --previous earlier") == CommandResult { stdout: expected }
   })
 }
 
 test "a mark under Was is explained, though the timetable has the other" with scenarios {
-  towns = "town Ashby: 0,5"
+  places = "town Ashby: 0,5"
   latest = """
     outline: -5,0 5,0 5,10 -5,10
     at 2027-06-15 15:00 UTC: 5,0
@@ -1218,13 +1276,13 @@ test "a mark under Was is explained, though the timetable has the other" with sc
     >= The storm is still there when the previous track ends.
 
     """
-  with_files(towns, latest, earlier, () => {
+  with_files(Files { places, latest, earlier }, () => {
     expect run_command("places latest --previous earlier") == CommandResult { stdout: expected }
   })
 }
 
 test "the mark of a place that's left out isn't explained" with scenarios {
-  towns = """
+  places = """
     town Ashby: -3,5
     town Carlow: 15,5
     """
@@ -1253,14 +1311,14 @@ test "the mark of a place that's left out isn't explained" with scenarios {
     Left out: 2 places that moved by 2 min or less
 
     """
-  with_files(towns, latest, earlier, () => {
+  with_files(Files { places, latest, earlier }, () => {
     expect run_command("places latest --previous earlier --tolerance 2")
       == CommandResult { stdout: expected }
   })
 }
 
 test "both marks under Was are explained, in order" with scenarios {
-  towns = "town Ashby: 0,5"
+  places = "town Ashby: 0,5"
   latest = """
     outline: -20,0 -10,0 -10,10 -20,10
     at 0: -10,0
@@ -1287,7 +1345,7 @@ test "both marks under Was are explained, in order" with scenarios {
     >= The storm is still there when the previous track ends.
 
     """
-  with_files(towns, latest, earlier, () => {
+  with_files(Files { places, latest, earlier }, () => {
     expect run_command("places latest --previous earlier --tolerance 60")
       == CommandResult { stdout: expected }
   })
@@ -1295,7 +1353,7 @@ test "both marks under Was are explained, in order" with scenarios {
 
 test "a storm that dawdles, and then takes a long diagonal leg, still grazes a town"
     with scenarios {
-  towns = """
+  places = """
     town Ashby: 50,50
     town Brook End: 1905,1805
     town Carlow: 1906,1805
@@ -1323,7 +1381,7 @@ test "a storm that dawdles, and then takes a long diagonal leg, still grazes a t
     town  Carlow
 
     """
-  with_files(towns, latest, "", () => {
+  with_files(Files { places, latest }, () => {
     expect run_command("places latest") == CommandResult { stdout: expected }
   })
 }
