@@ -1,16 +1,19 @@
-// These tests run the real main on a simulated machine.
+// Runs the real main on a simulated machine. The tests here are of the command as a whole, and each
+// file in command/ has those of one topic.
 import random
-import server/scenarios { CommandResult, run_command, start_command, write_file }
+import server/scenarios { CommandResult, run_command, start_command }
 import ./model_clock { WallClock }
 import ./model_report { expected_changes, expected_timetable }
 import ./scenes {
-  clock_lines, nudged, random_ahead, random_clock, random_scene, random_sites, random_tolerance,
+  clock_lines, nudged, place_lines, random_ahead, random_clock, random_scene, random_sites,
+  random_tolerance,
 }
+import ./command/samples { ashby, five_places, fork, fork_from, loop_road, square_from }
 
 // The files that a run starts with. Each is on the simulated disk under the name of its field.
-data Files { places: Text = "", latest: Text = "", earlier: Text = "" }
+pub data Files { places: Text = "", latest: Text = "", earlier: Text = "" }
 
-fn with_files(files: Files, scene: fn()) {
+pub fn with_files(files: Files, scene: fn()) {
   named = [
     ("places", files.places.bytes),
     ("latest", files.latest.bytes),
@@ -20,70 +23,11 @@ fn with_files(files: Files, scene: fn()) {
 }
 
 // Compares the two forecasts, and returns all that's printed below the timetable.
-fn printed_changes(options: Str = "") -> Text {
+pub fn printed_changes(options: Str = "") -> Text {
   timetable = run_command("places latest").stdout
   whole = run_command("places latest --previous earlier {options}")
   expect (whole.exit_code, whole.stderr) == (0, "")
   whole.stdout.strip_prefix("{timetable}\n") else panic("the timetable comes first, unchanged")
-}
-
-const five_places = """
-  town Far: 100,5
-  town Notch: 20,5
-  road Ring: 25,-5 25,1 40,1
-  town Home: 1,1
-  town Aside: 20,50
-  """
-
-// It has two prongs that point north, and moves east by 2 a minute.
-const fork = """
-  outline: 0,0 10,0 10,10 8,10 8,2 2,2 2,10 0,10
-  at 0: 0,0
-  at 15: 30,0
-  """
-
-// A track that runs east by 1 a minute, from `x` at minute `first`.
-fn eastward(x: Int, first: Int, last: Int) -> Text {
-  "at {first}: {x},0\nat {last}: {x + last - first},0"
-}
-
-// These two storms are 10 wide, and start with their west side at `x`.
-fn square_from(x: Int, first: Int, last: Int) -> Text {
-  "outline: {x},0 {x + 10},0 {x + 10},10 {x},10\n{eastward(x, first, last)}"
-}
-
-fn fork_from(x: Int, first: Int, last: Int) -> Text {
-  notch = "{x + 8},10 {x + 8},2 {x + 2},2 {x + 2},10"
-  "outline: {x},0 {x + 10},0 {x + 10},10 {notch} {x},10\n{eastward(x, first, last)}"
-}
-
-const ashby = "town Ashby: 20,5"
-const loop_road = "road Loop: 20,5 20,50 80,50 80,5"
-
-const square = "outline: 0,0 10,0 10,10 0,10"
-const by_clock = "{square}\nat 2027-06-14 14:00 UTC: 0,0\nat 14:30: 30,0\n"
-
-test "the timetable is in order of arrival" with scenarios {
-  expected = """
-    Forecast for minutes 0 to 15
-
-    Arrives  Clears  Kind  Place  Visit
-        <=0       1  town  Home   1 of 1
-          5       6  town  Notch  1 of 2
-          7    >=15  road  Ring   1 of 1
-          9      10  town  Notch  2 of 2
-
-    <= The storm is already there when the track starts.
-    >= The storm is still there when the track ends.
-
-    Not reached by minute 15
-    town  Far
-    town  Aside
-
-    """
-  with_files(Files { places: five_places, latest: fork }, () => {
-    expect run_command("places latest") == CommandResult { stdout: expected }
-  })
 }
 
 test "changes from a slower storm follow the timetable" with scenarios {
@@ -416,91 +360,6 @@ test "an old clearing that's marked >= only earns a warning if it's after the ne
   })
 }
 
-test "a storm that misses everything says so, and a name can't control the terminal"
-    with scenarios {
-  files = Files { places: "town A\u{1b}[2J: 99,99", latest: fork }
-  with_files(files, () => {
-    expect run_command("places latest").stdout
-      == "Forecast for minutes 0 to 15\n\nNot reached by minute 15\ntown  A\u{fffd}[2J\n"
-  })
-}
-
-test "a mistake names its file and line, and no timetable is printed" with scenarios {
-  with_files(Files { places: five_places, latest: fork }, () => {
-    write_file("bad", "{fork}\nat 9: 0,0")
-    expect run_command("places bad") == CommandResult {
-      exit_code: 1,
-      stderr: "stormline: bad:4: minute 9 isn't later than minute 15\n",
-    }
-
-    expect run_command("places latest -p bad") == run_command("places bad")
-    write_file("empty", "")
-    expect run_command("empty latest")
-      == CommandResult { exit_code: 1, stderr: "stormline: empty: there are no towns or roads\n" }
-  })
-}
-
-test "a byte that isn't UTF-8 is refused with its line" with scenarios {
-  with_files(Files { places: five_places, latest: fork }, () => {
-    write_file("places.txt", concat(["{ashby}\ntown Carlow: 40,5\ntown ", [0xc9], "vry: 30,5\n"]))
-    expect run_command("places.txt latest")
-      == CommandResult { exit_code: 2, stderr: "stormline: places.txt:3: it isn't UTF-8 text\n" }
-  })
-}
-
-// All of these are UTF-8, and each counts as one line, though most are mistakes in some file.
-const valid_lines: List<Text> = [
-  "",
-  "# North",
-  "town \u{c9}vry: 30,5",
-  "at 0: 0,0",
-  "# \u{fffd} \u{1f329}",
-  "a\rb\u{85}c\u{2028}d",
-]
-
-const not_utf8: List<List<u8>> = [
-  [0xc9],                    // É in Latin-1
-  [0x85],                    // the end of a character, with no start
-  [0xf0, 0x9f, 0x8c],        // the start of one, with no end
-  [0xc0, 0x8a],              // a line feed in too many bytes
-  [0xed, 0xa0, 0x80],        // a surrogate
-  [0xf4, 0x90, 0x80, 0x80],  // beyond the last character
-  [0xff, 0xfe],              // how UTF-16 starts
-]
-
-fn valid_line(edit rng: random.Rng) -> Text { valid_lines[rng.below(valid_lines.size)] }
-
-// A file that stops being UTF-8 on line `first`. Later lines may be damaged too.
-fn damaged_from(edit rng: random.Rng, first: Int) -> List<u8> {
-  var contents = List<u8>()
-  if rng.below(2) == 0 { contents.extend("\u{feff}") }
-  last = first + rng.below(3)
-  for line in 1..=last {
-    contents.extend(valid_line(edit rng))
-    if line == first or (line > first and rng.below(2) == 0) {
-      contents.extend(not_utf8[rng.below(not_utf8.size)])
-      contents.extend(valid_line(edit rng))
-    }
-
-    if line < last or rng.below(2) == 0 { contents.extend(["\n", "\r\n"][rng.below(2)]) }
-  }
-
-  contents
-}
-
-test "any file that isn't UTF-8 is refused at its first damaged line" (seed: u64) with scenarios {
-  var rng = random.new(seed)
-  line = 1 + rng.below(12)
-  contents = damaged_from(edit rng, line)
-  with_files(Files { places: five_places, latest: fork }, () => {
-    write_file("bad", contents)
-    for command in ["bad latest", "places bad", "places latest -p bad"] {
-      expect run_command(command)
-        == CommandResult { exit_code: 2, stderr: "stormline: bad:{line}: it isn't UTF-8 text\n" }
-    }
-  })
-}
-
 test "a file that can't be read, and a wrong command line" with scenarios {
   with_files(Files { places: five_places, latest: fork }, () => {
     expect run_command("places x")
@@ -515,267 +374,6 @@ test "lost output is a failure" with scenarios {
     process = start_command("places latest")
     process.close_output()
     expect process.wait_for_exit(1m) == 3
-  })
-}
-
-test "a track in clock times gives a timetable that runs past midnight" with scenarios {
-  places = """
-    town Ashby: 4,5
-    town Brook End: 55,5
-    town Carlow: 70,5
-    town Dunmore: 200,5
-    road Route 9: 85,-20 85,30
-    """
-  latest = """
-    outline: 0,0 10,0 10,10 0,10
-    at 2027-06-14 23:30 UTC-05:00: 0,0
-    at 00:10: 80,0
-    """
-  expected = """
-    Forecast for 2027-06-14 23:30 to 2027-06-15 00:10 UTC-05:00
-
-     Arrives      Clears  Kind  Place      Visit
-     <=23:30       23:32  town  Ashby      1 of 1
-       23:52       23:58  town  Brook End  1 of 1
-    00:00+1d    00:05+1d  town  Carlow     1 of 1
-    00:07+1d  >=00:10+1d  road  Route 9    1 of 1
-
-    <= The storm is already there when the track starts.
-    >= The storm is still there when the track ends.
-
-    Not reached by 00:10+1d
-    town  Dunmore
-
-    """
-  with_files(Files { places, latest }, () => {
-    expect run_command("places latest") == CommandResult { stdout: expected }
-  })
-}
-
-test "short times can run for days, and 2100 isn't a leap year" with scenarios {
-  places = """
-    town Ashby: 725,5
-    town Brook End: 1460,5
-    """
-  latest = """
-    outline: 0,0 10,0 10,10 0,10
-    at 2100-02-28 23:50 UTC+00:00: 0,0
-    at 11:49: 719,0
-    at 23:48: 1438,0
-    at 00:30: 1480,0
-    """
-  expected = """
-    Forecast for 2100-02-28 23:50 to 2100-03-02 00:30 UTC
-
-     Arrives    Clears  Kind  Place      Visit
-    11:45+1d  11:55+1d  town  Ashby      1 of 1
-    00:00+2d  00:10+2d  town  Brook End  1 of 1
-
-    """
-  with_files(Files { places, latest }, () => {
-    expect run_command("places latest") == CommandResult { stdout: expected }
-  })
-}
-
-test "a short time that's out of order isn't taken for tomorrow" with scenarios {
-  message = "14:20 has to be later than 14:30 by less than 12 hours, or have a date and a zone"
-  files = Files { places: ashby, latest: "{by_clock}at 14:20: 80,0\n" }
-  with_files(files, () => {
-    expect run_command("places latest")
-      == CommandResult { exit_code: 1, stderr: "stormline: latest:4: {message}\n" }
-  })
-}
-
-test "forecasts from different zones and years are compared by their instants" with scenarios {
-  places = """
-    town Ashby: 24,5
-    town Brook End: 60,5
-    town Carlow: 70,1
-    """
-  latest = """
-    outline: 26,2 36,2 36,12 26,12
-    at 2028-01-01 00:05 UTC+01:00: 26,2
-    at 01:15: 96,2
-    """
-  earlier = """
-    outline: 0,0 10,0 10,10 0,10
-    at 2027-12-31 22:45 UTC: 0,0
-    at 00:15: 90,0
-    """
-  expected = """
-    Forecast for 2028-01-01 00:05 to 2028-01-01 01:15 UTC+01:00
-
-    Arrives  Clears  Kind  Place      Visit
-      00:29   00:39  town  Brook End  1 of 1
-
-    Not reached by 01:15
-    town  Ashby
-    town  Carlow
-
-    Changes from the previous forecast (23:45-1d to 01:15)
-    Kind  Place      Was                       Now             Change
-    town  Ashby      23:59-1d to 00:09 (past)  none            now clear at 00:05
-    town  Brook End  00:35 to 00:45            00:29 to 00:39  arrives 6 min earlier
-                                                               clears 6 min earlier
-    town  Carlow     00:45 to 00:55            none            now not reached by 01:15
-
-    """
-  with_files(Files { places, latest, earlier }, () => {
-    expect run_command("places latest --previous earlier") == CommandResult { stdout: expected }
-  })
-}
-
-test "a storm hasn't changed because the clocks go back" with scenarios {
-  places = """
-    town Ashby: 30,5
-    town Brook End: 75,5
-    """
-  latest = """
-    outline: 0,0 10,0 10,10 0,10
-    at 2027-11-07 01:30 UTC-05:00: 0,0
-    at 2027-11-07 01:10 UTC-06:00: 40,0
-    at 02:00: 90,0
-    """
-  earlier = """
-    outline: 0,0 10,0 10,10 0,10
-    at 2027-11-07 06:30 UTC: 0,0
-    at 08:00: 90,0
-    """
-  expected = """
-    Forecast for 2027-11-07 01:30 to 2027-11-07 03:00 UTC-05:00
-
-    Arrives  Clears  Kind  Place      Visit
-      01:50   02:00  town  Ashby      1 of 1
-      02:35   02:45  town  Brook End  1 of 1
-
-    No changes from the previous forecast (01:30 to 03:00)
-
-    """
-  with_files(Files { places, latest, earlier }, () => {
-    expect run_command("places latest --previous earlier") == CommandResult { stdout: expected }
-  })
-}
-
-test "a previous forecast of the other kind is refused at its first track point" with scenarios {
-  files = Files {
-    places: ashby,
-    latest: by_clock,
-    earlier: "# The last one.\n{square}\nat 0: 0,0\nat 30: 30,0\n",
-  }
-
-  with_files(files, () => {
-    expect run_command("places latest --previous earlier") == CommandResult {
-      exit_code: 1,
-      stderr: "stormline: earlier:3: expected a clock time, as the new forecast has, "
-        + "but found \"0\"\n",
-    }
-
-    expect run_command("places earlier --previous latest") == CommandResult {
-      exit_code: 1,
-      stderr: "stormline: latest:2: expected bare minutes, as the new forecast has, "
-        + "but found \"2027-06-14 14:00 UTC\"\n",
-    }
-  })
-}
-
-test "--zone gives the whole report in that zone" with scenarios {
-  places = """
-    town Carlow: 61,5
-    town Dunmore: 95,5
-    """
-  latest = """
-    outline: 30,0 40,0 40,10 30,10
-    at 2028-03-01 03:15 UTC: 30,0
-    at 04:00: 75,0
-    """
-  earlier = """
-    outline: 0,0 10,0 10,10 0,10
-    at 2028-03-01 03:00 UTC: 0,0
-    at 04:30: 90,0
-    """
-  expected = """
-    Forecast for 2028-02-29 23:45 to 2028-03-01 00:30 UTC-03:30
-
-     Arrives    Clears  Kind  Place   Visit
-    00:06+1d  00:16+1d  town  Carlow  1 of 1
-
-    Not reached by 00:30+1d
-    town  Dunmore
-
-    Changes from the previous forecast (23:30 to 01:00+1d)
-    Kind  Place    Was                     Now                   Change
-    town  Carlow   00:21+1d to 00:31+1d    00:06+1d to 00:16+1d  arrives 15 min earlier
-                                                                 clears 15 min earlier
-                                                                 the track ends too soon to rule out a visit after 00:30+1d
-    town  Dunmore  00:55+1d to >=01:00+1d  none                  the track ends too soon to show the visit at 00:55+1d
-
-    >= The storm is still there when the previous track ends.
-
-    """
-  with_files(Files { places, latest, earlier }, () => {
-    expect run_command("places latest --previous earlier --zone UTC-03:30")
-      == CommandResult { stdout: expected }
-  })
-}
-
-test "the zones that are written or printed in never change the instants" (seed: u64)
-    with scenarios {
-  var rng = random.new(seed)
-  (sites, storm, before) = (random_sites(edit rng), random_scene(edit rng), random_scene(edit rng))
-  shown = random_clock(edit rng)
-  own = WallClock { ..shown, ahead: random_ahead(edit rng) }
-  other = WallClock { ..shown, ahead: random_ahead(edit rng) }
-  latest = clock_lines(edit rng, storm, own).join("\n")
-  earlier = clock_lines(edit rng, before, other).join("\n")
-  runs: List<(Text, WallClock)> = [("", own), (" --zone {shown.zone()}", shown)]
-  files = Files { places: scenes.place_lines(sites).join("\n"), latest, earlier }
-  with_files(files, () => {
-    for (option, clock) in runs {
-      timetable = expected_timetable(sites, storm, clock)
-      expect run_command("places latest -p earlier{option}")
-        == CommandResult { stdout: "{timetable}\n{expected_changes(sites, before, storm, clock)}" }
-    }
-  })
-}
-
-test "--zone is refused for bare minutes, unless a file has a mistake" with scenarios {
-  files = Files { places: ashby, latest: "{square}\nat 0:0,5\nat 14:30,5\n", earlier: by_clock }
-  with_files(files, () => {
-    for previous in ["", " -p latest"] {
-      expect run_command("places latest --zone UTC-05:00{previous}") == CommandResult {
-        exit_code: 2,
-        stderr: "stormline: --zone needs a forecast in clock times\n",
-      }
-    }
-
-    for mistaken in ["latest latest", "places latest -p places", "places latest -p earlier"] {
-      expect run_command(mistaken).exit_code == 1
-      expect run_command("{mistaken} --zone UTC") == run_command(mistaken)
-    }
-  })
-}
-
-test "a ZONE that isn't one is a wrong command line, whatever the files have" with scenarios {
-  zone = each("CDT", "UTC+14:01", "UTC-5", "-05:00", "")
-  files = Files { places: ashby, latest: each(by_clock, "at") }
-  with_files(files, () => {
-    refusal = run_command("places latest --zone={zone}")
-    expect (refusal.exit_code, refusal.stdout) == (2, "")
-    expect refusal.stderr.contains("--zone")
-  })
-}
-
-test "the help shows the forms of clock times and zones" with scenarios {
-  with_files(Files {}, () => {
-    help = run_command("--help").stdout
-    for form in [
-      "at 2027-06-14 23:30 UTC-05:00: 15,10",
-      "at 00:10: 45,16",
-      "--zone ZONE",
-      "UTC+HH:MM",
-    ] {
-      expect help.contains(form)
-    }
   })
 }
 
@@ -1027,7 +625,7 @@ test "a tolerance leaves out the same places in any zone" (seed: u64) with scena
   earlier = clock_lines(edit rng, before, other).join("\n")
   timetable = expected_timetable(sites, storm, clock)
   expected = "{timetable}\n{expected_changes(sites, before, storm, clock, minutes)}"
-  files = Files { places: scenes.place_lines(sites).join("\n"), latest, earlier }
+  files = Files { places: place_lines(sites).join("\n"), latest, earlier }
   with_files(files, () => {
     expect run_command("places latest -p earlier --tolerance {minutes}")
       == CommandResult { stdout: expected }
@@ -1348,40 +946,5 @@ test "both marks under Was are explained, in order" with scenarios {
   with_files(Files { places, latest, earlier }, () => {
     expect run_command("places latest --previous earlier --tolerance 60")
       == CommandResult { stdout: expected }
-  })
-}
-
-test "a storm that dawdles, and then takes a long diagonal leg, still grazes a town"
-    with scenarios {
-  places = """
-    town Ashby: 50,50
-    town Brook End: 1905,1805
-    town Carlow: 1906,1805
-    road Route 9: 3000,3100 2900,3200
-    """
-  latest = """
-    outline: 0,0 100,0 100,100 0,100
-    at 0: 0,0
-    at 5: 1,0
-    at 10: 1,1
-    at 15: 0,0
-    at 375: 3600,3600
-    """
-  expected = """
-    Forecast for minutes 0 to 375
-
-    Arrives  Clears  Kind  Place      Visit
-        <=0      20  town  Ashby      1 of 1
-        195     196  town  Brook End  1 of 1
-        315     315  road  Route 9    1 of 1
-
-    <= The storm is already there when the track starts.
-
-    Not reached by minute 375
-    town  Carlow
-
-    """
-  with_files(Files { places, latest }, () => {
-    expect run_command("places latest") == CommandResult { stdout: expected }
   })
 }
