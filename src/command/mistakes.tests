@@ -2,7 +2,7 @@
 import random
 import server/scenarios { CommandResult, run_command, write_file }
 import ../main { Files, with_files }
-import ./samples { ashby, five_places, fork }
+import ./samples { ashby, five_places, fork, square_from }
 
 // All of these are UTF-8, and each counts as one line, though most are mistakes in some file.
 const valid_lines: List<Text> = [
@@ -56,6 +56,27 @@ test "a mistake names its file and line, and no timetable is printed" with scena
     write_file("empty", "")
     expect run_command("empty latest")
       == CommandResult { exit_code: 1, stderr: "stormline: empty: there are no towns or roads\n" }
+  })
+}
+
+test "a previous outline that crosses itself is refused with its line" with scenarios {
+  earlier = "at 0: 0,0\n\n# Two corners are swapped.\noutline: 0,0 10,10 10,0 0,10\nat 30: 30,0\n"
+  with_files(Files { places: ashby, latest: square_from(0, 0, 30), earlier }, () => {
+    expect run_command("places latest --previous earlier") == CommandResult {
+      exit_code: 1,
+      stderr: "stormline: earlier:4: the outline runs into itself: "
+        + "the edge from 0,0 to 10,10 meets the edge from 10,0 to 0,10\n",
+    }
+  })
+}
+
+test "a name that looks like an earlier one is refused with its line" with scenarios {
+  places = "town \u{c9}loi Bay: 20,5\ntown Carlow: 25,5\ntown E\u{301}loi\u{a0}Bay: 30,5\n"
+  with_files(Files { places, latest: square_from(0, 0, 30) }, () => {
+    expect run_command("places latest") == CommandResult {
+      exit_code: 1,
+      stderr: "stormline: places:3: the town on line 1 has the same name\n",
+    }
   })
 }
 

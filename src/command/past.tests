@@ -1,5 +1,5 @@
 // Which old visits are past, when a storm runs early or late.
-import server/scenarios
+import server/scenarios { CommandResult, run_command }
 import ../main { Files, printed_changes, with_files }
 import ./samples { ashby, fork_from, loop_road, square_from }
 
@@ -155,4 +155,41 @@ test "a second visit that only a longer track shows is taken for a late one" wit
   }
 
   with_files(files, () => { expect printed_changes() == expected })
+}
+
+test "of two forecasts from the same minute, only an old visit marked <= can have ended early"
+    with scenarios {
+  places = """
+    town Ashby: 21,5
+    town Carlow: 30,9
+    road Loop: 12,9 12,50 50,50 50,9
+    """
+  latest = "outline: 0,0 25,0 25,6 0,6\nat 10: 0,0\nat 60: 50,0"
+  earlier = "outline: 10,0 22,0 22,10 19,10 19,2 13,2 13,10 10,10\nat 10: 0,0\nat 60: 50,0"
+  expected = """
+    Forecast for minutes 10 to 60
+
+    Arrives  Clears  Kind  Place  Visit
+       <=10      31  town  Ashby  1 of 1
+
+    <= The storm is already there when the track starts.
+
+    Not reached by minute 60
+    town  Carlow
+    road  Loop
+
+    Changes from the previous forecast (minutes 10 to 60)
+    Kind  Place   Was                Now         Change
+    town  Ashby   <=10 to 12         <=10 to 31  clears 10 min later
+                  18 to 21                       1 visit instead of 2
+    town  Carlow  18 to 21           none        now not reached by minute 60
+                  27 to 30
+    road  Loop    <=10 to 12 (past)  none        now clear at minute 10
+                  38 to 41                       now not reached by minute 60
+                  47 to 50
+
+    """
+  with_files(Files { places, latest, earlier }, () => {
+    expect run_command("places latest --previous earlier") == CommandResult { stdout: expected }
+  })
 }

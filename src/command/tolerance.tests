@@ -299,6 +299,30 @@ test "of two tolerances, the last is used" with scenarios {
   })
 }
 
+test "MINUTES may have a sign and leading zeros, which aren't printed" with scenarios {
+  places = "town Ashby: 60,5\ntown Carlow: 61,5"
+  expected = """
+    Forecast for minutes 15 to 60
+
+    Arrives  Clears  Kind  Place   Visit
+         48      58  town  Ashby   1 of 1
+         49      59  town  Carlow  1 of 1
+
+    Changes from the previous forecast (minutes 0 to 90)
+    Kind  Place   Was       Now       Change
+    town  Carlow  51 to 61  49 to 59  arrives 2 min earlier
+                                      clears 2 min earlier
+                                      the track ends too soon to rule out a visit after 60
+    Left out: 1 place that moved by 2 min or less
+
+    """
+  files = Files { places, latest: square_from(17, 15, 60), earlier: square_from(0, 0, 90) }
+  with_files(files, () => {
+    expect run_command("places latest -p earlier --tolerance 1 --tolerance +02")
+      == CommandResult { stdout: expected }
+  })
+}
+
 test "the help shows --tolerance" with scenarios {
   with_files(Files {}, () => {
     expect run_command("--help").stdout.contains("--tolerance MINUTES")
