@@ -5,9 +5,10 @@
 // They're only paired if there are as many as before, to measure the breaks or for a tolerance.
 import ./clock { Zone }
 import ./forecast { Forecast }
+import ./past { Past }
 import ./places { Place }
 import ./spans { Span }
-import ./visits { Time, Visit, are_in_order, is_timetable, visits }
+import ./visits { Time, Visit, are_in_order, is_there_at_end, is_timetable, visits }
 
 // How a time has moved, in minutes. Later is positive.
 pub type Shift =
@@ -157,20 +158,20 @@ pub fn changes(previous: [Visit], current: [Visit], minutes: Span) -> List<Chang
   claim every at, change in result { change != :not_ruled_out or at == result.size - 1 }
 
   // The visits that are compared are all those after the past ones, up to any beyond the track.
-  spec gone = past_count(previous, current, minutes)
-  spec end = gone + compared_count(previous[gone..], current, minutes)
+  spec past_count = Past.of(previous, current, minutes).count
+  spec end = past_count + compared_count(previous[past_count..], current, minutes)
   claim every change in result {
     change is :now_clear | :beyond_track(_) | :not_ruled_out
-      or change.is_true_of(previous[gone..end], current)
+      or change.is_true_of(previous[past_count..end], current)
   }
 
-  claim tells_of_shifts(result, previous[gone..end], current)
+  claim tells_of_shifts(result, previous[past_count..end], current)
 
   // Anyone whose breaks have moved is told by how much each one starts later or ends earlier.
-  claim if result.has(:breaks_moved) { tells_of_breaks(result, previous[gone..end], current) }
+  claim if result.has(:breaks_moved) { tells_of_breaks(result, previous[past_count..end], current) }
 
   // A visit that wasn't yet due to clear is never left out without a word.
-  claim every visit in previous[..gone] {
+  claim every visit in previous[..past_count] {
     (visit.clears.minute <= minutes.first and not visit.clears.is_open) or result.has(:now_clear)
   }
 
@@ -179,8 +180,8 @@ pub fn changes(previous: [Visit], current: [Visit], minutes: Span) -> List<Chang
       == (end < previous.size and previous[end].arrives.minute == minute)
   }
 
-  past = past_count(previous, current, minutes)
-  ahead = previous[past..]
+  past = Past.of(previous, current, minutes)
+  ahead = previous[past.count..]
   compared = compared_count(ahead, current, minutes)
   var found = differences(ahead[..compared], current)
 
@@ -189,7 +190,7 @@ pub fn changes(previous: [Visit], current: [Visit], minutes: Span) -> List<Chang
     found.has(:clearing(:unknown))
   }
 
-  if past > over_count(previous, current, minutes) { found.insert(0, :now_clear) }
+  if past.has_early_end { found.insert(0, :now_clear) }
   if ahead.get(compared) is some(visit) {
     found.push(:beyond_track(visit.arrives.minute))
   } else if outlasts(previous, minutes)
@@ -246,14 +247,14 @@ pub fn is_left_out(
   proved require are_in_order(previous) and is_timetable(current, minutes)
 
   // The old visits that aren't past are paired with the new ones, in order.
-  spec gone = past_count(previous, current, minutes)
+  spec past_count = Past.of(previous, current, minutes).count
   spec told = changes(previous, current, minutes)
   claim result
     == (not told.is_empty()
       and not told.has(:now_clear)
       and not told.has(:not_ruled_out)
-      and gone + current.size == previous.size
-      and every at, visit in current { stays_near(previous[gone + at], visit, tolerance) })
+      and past_count + current.size == previous.size
+      and every at, visit in current { stays_near(previous[past_count + at], visit, tolerance) })
 
   // All that's hidden is a small, exact shift or a break that has moved, and never a warning.
   claim if result {
@@ -284,7 +285,7 @@ pub fn is_left_out(
   // However little a place has moved, it's still warned that the track ends too soon.
   if found.is_empty() or found.has(:now_clear) or found.has(:not_ruled_out) { return false }
 
-  ahead = previous[past_count(previous, current, minutes)..]
+  ahead = previous[Past.of(previous, current, minutes).count..]
   ahead.size == current.size
     and every at, visit in ahead { is_within(visit, current[at], tolerance) }
 }
@@ -297,29 +298,6 @@ fn is_within(was: Visit, now: Visit, tolerance: Tolerance) -> Bool {
 
 fn is_small(shift: Shift?, tolerance: Tolerance) -> Bool {
   shift is none or (shift is some(:by(moved)) and -tolerance <= moved <= tolerance)
-}
-
-// Returns how many of the previous visits are past, and so aren't compared with the new ones.
-pub fn past_count(previous: [Visit], current: [Visit], minutes: Span) -> Int {
-  // A visit that was due after the new track starts is never written off as past.
-  claim every visit in previous[..result] { visit.arrives.minute <= minutes.first }
-
-  // One that cleared before then is past, unless all were due to be over and the storm is late.
-  claim if are_in_order(previous) {
-    every at in result..previous.size {
-      previous[at].clears.is_open
-        or previous[at].clears.minute >= minutes.first
-        or (previous[previous.size - 1].clears.minute <= minutes.first
-          and previous.size - at <= current.size)
-    }
-  }
-
-  over = over_count(previous, current, minutes)
-
-  // If they were all due to be over, any new visits are the last of them, running late.
-  if over == previous.size { return over - min(current.size, over) }
-
-  if has_ended_early(previous[over..], current, minutes) { over + 1 } else { over }
 }
 
 // Returns how many of the old visits that aren't past are compared with the new ones.
@@ -335,33 +313,6 @@ fn compared_count(ahead: [Visit], current: [Visit], minutes: Span) -> Int {
   }
 
   compared
-}
-
-// Returns how many of the previous visits were due to be over when the new track starts.
-fn over_count(previous: [Visit], current: [Visit], minutes: Span) -> Int {
-  previous.find_where(visit => {
-    visit.clears.is_open
-      or visit.clears.minute > minutes.first
-      or (visit.clears.minute == minutes.first and is_there_at_start(current))
-  }) else previous.size
-}
-
-// Whether the first of the old visits that weren't due to be over has come and gone. If the new
-// track has a visit for each of those that it could show, that one is taken to be late instead.
-fn has_ended_early(remaining: [Visit], current: [Visit], minutes: Span) -> Bool {
-  due = remaining.first()?.arrives else return false
-  had_arrived = due.minute < minutes.first or (due.is_open and due.minute == minutes.first)
-  had_arrived
-    and not is_there_at_start(current)
-    and remaining.count(visit => visit.arrives.minute < minutes.last) > current.size
-}
-
-pub fn is_there_at_start(listed: [Visit]) -> Bool {
-  listed.first() is some(visit) and visit.arrives.is_open
-}
-
-pub fn is_there_at_end(listed: [Visit]) -> Bool {
-  listed.last() is some(visit) and visit.clears.is_open
 }
 
 fn outlasts(listed: [Visit], minutes: Span) -> Bool {

@@ -191,7 +191,7 @@ test "a storm that was due to have gone is reported as late, by its delay" (seed
 
     minutes = Span { first: start, last: 200 }
     expect (start, changes(previous, current, minutes)) == (start, expected)
-    expect past_count(previous, current, minutes)
+    expect Past.of(previous, current, minutes).count
       == previous.count(visit => visit.clears.minute + delay < start)
   }
 }

@@ -1,13 +1,12 @@
 // What the command prints.
 import unicode
-import ./changes {
-  Change, Shift, Tolerance, changes, is_left_out, is_there_at_end, is_there_at_start, past_count,
-}
+import ./changes { Change, Shift, Tolerance, changes, is_left_out }
 import ./clock { ClockTime, Zone }
 import ./forecast { Forecast }
+import ./past { Past }
 import ./places { Place }
 import ./spans { Span }
-import ./visits { Visit, are_in_order, is_timetable, visits }
+import ./visits { Visit, are_in_order, is_there_at_end, is_there_at_start, is_timetable, visits }
 
 // A line of the timetable: the `number`th of a place's `count` visits.
 data Row { place: read Place, visit: Visit, number: Int, count: Int }
@@ -217,7 +216,7 @@ fn change_rows(
   claim result.is_empty() or every at, visit in was {
     at < result.size
       and result[at].size == 5
-      and result[at][2] == visit_text(visit, at < past_count(was, now, minutes), notation)
+      and result[at][2] == visit_text(visit, at < Past.of(was, now, minutes).count, notation)
   }
 
   // Each change is shown too, in order, even if there are more changes than visits.
@@ -233,7 +232,7 @@ fn change_rows(
   columns: List<List<Text>> = [
     [place.kind.name],
     [place.name],
-    visit_texts(was, past_count(was, now, minutes), notation),
+    visit_texts(was, Past.of(was, now, minutes).count, notation),
     visit_texts(now, 0, notation),
     notes,
   ]

@@ -25,6 +25,15 @@ pub data Visit { arrives: Time, clears: Time } where arrives.minute <= clears.mi
 
 pub fn Visit.span(self) -> Span { Span { first: @arrives.minute, last: @clears.minute } }
 
+// These two say whether the storm is over a place at each end of the track, given its visits.
+pub fn is_there_at_start(listed: [Visit]) -> Bool {
+  listed.first() is some(visit) and visit.arrives.is_open
+}
+
+pub fn is_there_at_end(listed: [Visit]) -> Bool {
+  listed.last() is some(visit) and visit.clears.is_open
+}
+
 // Whether the spans hold every instant of the leg at which `edge` and `segment` share a point.
 spec fn shows_touches(spans: [Span], edge: Segment, leg: Leg, segment: Segment) -> Bool {
   every meeting: Meeting {
