@@ -2,11 +2,11 @@
 import cli
 import io
 import system
-import ./changes { Tolerance }
 import ./clock { Zone }
 import ./forecast { Forecast }
 import ./input { Mistake, decode, read_forecast, read_places, read_previous }
 import ./report { report }
+import ./tolerance { Tolerance }
 
 // Prints when a storm would reach and leave each town and road.
 //

@@ -1,11 +1,13 @@
 // What the command prints.
 import unicode
-import ./changes { Change, Shift, Tolerance, changes, is_left_out }
+import ./changes { changes }
 import ./clock { ClockTime, Zone }
+import ./differences { Change, Shift }
 import ./forecast { Forecast }
 import ./past { Past }
 import ./places { Place }
 import ./spans { Span }
+import ./tolerance { Tolerance, is_left_out }
 import ./visits { Visit, are_in_order, is_there_at_end, is_there_at_start, is_timetable, visits }
 
 // A line of the timetable: the `number`th of a place's `count` visits.
