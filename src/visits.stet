@@ -1,8 +1,11 @@
 // When a storm is over a place.
 //
-// The times at which the storm's edge touches the place are solved for exactly. Between them, the
-// place is wholly inside the storm or wholly outside it, so one point at one instant tells which.
-// Each piece can be rounded as it's found, since pieces of one visit still touch afterward.
+// A *touch* is when an edge of the storm shares a point with the place. A *contact* is when any of
+// the place is on the storm's edge or inside it, so every touch is also a contact.
+//
+// The touches are solved for exactly. Between them, the place is wholly inside the storm or wholly
+// outside it, so one point at one instant tells which. Each piece can be rounded as it's found,
+// since pieces of one visit still meet afterward.
 part proofs/visits, proofs/gaps, proofs/needed, proofs/marks
 
 import ./contact { Meeting, Slide, meeting_overlaps_bounds, touch_at, touching }
@@ -171,7 +174,7 @@ pub fn visits(forecast: Forecast, place: Place) -> List<Visit> {
   first_offset = forecast.leg(0).slide.from
   last_offset = forecast.leg(forecast.leg_count() - 1).slide.to
 
-  spans = stormy_spans(forecast, place)
+  spans = contacts_on_track(forecast, place)
   proof cover_at_an_end_is_shown(spans, forecast, place)
   proof an_instant_at_the_start_is_cover(spans, forecast, place)
 
@@ -179,16 +182,17 @@ pub fn visits(forecast: Forecast, place: Place) -> List<Visit> {
   spans.map(span => Visit {
     arrives: Time {
       minute: span.first,
-      is_open: span.first == whole.first and is_over(forecast.outline, first_offset, place),
+      is_open: span.first == whole.first and is_overhead(forecast.outline, first_offset, place),
     },
     clears: Time {
       minute: span.last,
-      is_open: span.last == whole.last and is_over(forecast.outline, last_offset, place),
+      is_open: span.last == whole.last and is_overhead(forecast.outline, last_offset, place),
     },
   })
 }
 
-fn stormy_spans(forecast: Forecast, place: Place) -> List<Span> {
+// Returns the times at which the storm is over the place, rounded outward and joined.
+fn contacts_on_track(forecast: Forecast, place: Place) -> List<Span> {
   claim every at in 0..forecast.leg_count() {
     shows_every_touch(result, forecast.outline, forecast.leg(at), place)
   }
@@ -233,7 +237,7 @@ fn stormy_spans(forecast: Forecast, place: Place) -> List<Span> {
     proof cover_carries_over(forecast, at, place)
     proof far_places_are_never_covered(found, forecast.outline, leg, place, bounds)
     if forecast.outline.bounds.swept(leg.slide.from, leg.slide.to).overlaps(bounds) {
-      found.append(spans_on_leg(forecast.outline, leg, place, edit known_cover))
+      found.append(contacts_on_leg(forecast.outline, leg, place, edit known_cover))
     } else {
       known_cover = none
     }
@@ -244,7 +248,12 @@ fn stormy_spans(forecast: Forecast, place: Place) -> List<Span> {
 
 // `known_cover` says whether the storm is over the place as the leg starts, if that's known, and is
 // left saying the same of its end. That saves looking again on every leg that has no touch.
-fn spans_on_leg(outline: Outline, leg: Leg, place: Place, edit known_cover: Bool?) -> List<Span> {
+fn contacts_on_leg(
+  outline: Outline,
+  leg: Leg,
+  place: Place,
+  edit known_cover: Bool?,
+) -> List<Span> {
   proved require if known_cover is some(known) {
     known == is_covered(place, outline, leg.slide, Ratio.zero())
   }
@@ -258,10 +267,10 @@ fn spans_on_leg(outline: Outline, leg: Leg, place: Place, edit known_cover: Bool
   claim every span in result { is_needed(span, outline, leg, place) }
   claim every span in result { leg.minutes.holds(span) }
 
-  on_edge = spans_on_edge(outline, leg, place)
-  if not on_edge.is_empty() {
+  touches = touches_of_place(outline, leg, place)
+  if not touches.is_empty() {
     known_cover = none
-    return with_gaps_inside(on_edge, outline, leg, place)
+    return with_gaps_inside(touches, outline, leg, place)
   }
 
   proof an_untouched_leg_is_all_on_one_side(outline, leg, place)
@@ -270,23 +279,23 @@ fn spans_on_leg(outline: Outline, leg: Leg, place: Place, edit known_cover: Bool
   if is_inside { [leg.minutes] } else { [] }
 }
 
-fn with_gaps_inside(on_edge: [Span], outline: Outline, leg: Leg, place: Place) -> List<Span> {
-  proved require shows_every_touch(on_edge, outline, leg, place) and are_apart(on_edge)
-  proved require every span in on_edge { is_needed(span, outline, leg, place) }
-  proved require every span in on_edge { leg.minutes.holds(span) }
+fn with_gaps_inside(touches: [Span], outline: Outline, leg: Leg, place: Place) -> List<Span> {
+  proved require shows_every_touch(touches, outline, leg, place) and are_apart(touches)
+  proved require every span in touches { is_needed(span, outline, leg, place) }
+  proved require every span in touches { leg.minutes.holds(span) }
   claim shows_every_touch(result, outline, leg, place)
   claim shows_all_cover(result, outline, leg, place)
   claim every span in result { is_needed(span, outline, leg, place) }
   claim every span in result { leg.minutes.holds(span) }
 
-  between = gaps(on_edge, leg.minutes)
+  between = gaps(touches, leg.minutes)
   inside = gaps_inside(between, outline, leg, place)
-  proof edges_and_gaps_show_all_cover(on_edge, between, inside, outline, leg, place)
+  proof touches_and_gaps_show_all_cover(touches, between, inside, outline, leg, place)
   prove every gap in inside { is_needed(gap, outline, leg, place) } by {
-    a_gap_inside_is_needed(gap, on_edge, outline, leg, place)
+    a_gap_inside_is_needed(gap, touches, outline, leg, place)
   }
 
-  on_edge + inside
+  touches + inside
 }
 
 fn gaps_inside(between: [Span], outline: Outline, leg: Leg, place: Place) -> List<Span> {
@@ -307,8 +316,8 @@ fn lies_inside(gap: Span, outline: Outline, leg: Leg, place: Place) -> Bool {
   outline.surrounds(place.segments[0].from, leg.slide, half_a_minute_into(gap, leg.minutes))
 }
 
-// Returns the times in the leg at which the storm's edge touches the place.
-fn spans_on_edge(outline: Outline, leg: Leg, place: Place) -> List<Span> {
+// Returns the times in the leg at which the storm's edge touches the place, rounded and joined.
+fn touches_of_place(outline: Outline, leg: Leg, place: Place) -> List<Span> {
   claim shows_every_touch(result, outline, leg, place)
   claim are_apart(result)
   claim every span in result { leg.minutes.holds(span) }
@@ -317,20 +326,20 @@ fn spans_on_edge(outline: Outline, leg: Leg, place: Place) -> List<Span> {
   // Far segments go first, or a stretch's bounds could take in a storm that none of them is near.
   reach = outline.bounds.swept(leg.slide.from, leg.slide.to)
   in_reach = place.segments.filter(segment => reach.overlaps(segment.bounds()))
-  contacts = stretches(in_reach).flat_map(stretch => stretch_contacts(outline, leg, stretch))
+  touches = stretches(in_reach).flat_map(stretch => touches_of_stretch(outline, leg, stretch))
   prove every segment in in_reach {
-    every edge in outline.edges { shows_touches(contacts, edge, leg, segment) }
+    every edge in outline.edges { shows_touches(touches, edge, leg, segment) }
   }
 
-  prove every span in contacts { is_needed(span, outline, leg, place) } by {
+  prove every span in touches { is_needed(span, outline, leg, place) } by {
     a_touch_is_needed(span, outline, leg, place)
   }
 
-  merge(contacts)
+  merge(touches)
 }
 
 // Returns a span for each edge and each of the segments that touch during the leg.
-fn stretch_contacts(outline: Outline, leg: Leg, stretch: [Segment]) -> List<Span> {
+fn touches_of_stretch(outline: Outline, leg: Leg, stretch: [Segment]) -> List<Span> {
   claim every segment in stretch {
     every edge in outline.edges { shows_touches(result, edge, leg, segment) }
   }
@@ -345,11 +354,11 @@ fn stretch_contacts(outline: Outline, leg: Leg, stretch: [Segment]) -> List<Span
 
   near = outline.edges_near(leg.slide, bounds_around(stretch))
   if near.is_empty() { return [] }
-  stretch.flat_map(segment => edge_contacts(near, leg, segment))
+  stretch.flat_map(segment => touches_of_segment(near, leg, segment))
 }
 
 // Returns a span for each of the edges that touches the segment during the leg.
-fn edge_contacts(edges: [Segment], leg: Leg, segment: Segment) -> List<Span> {
+fn touches_of_segment(edges: [Segment], leg: Leg, segment: Segment) -> List<Span> {
   claim every edge in edges { shows_touches(result, edge, leg, segment) }
   claim every span in result {
     any edge in edges { is_a_touch(span, edge, leg, segment) }
@@ -377,12 +386,12 @@ fn half_a_minute_into(gap: Span, leg: Span) -> Fraction {
 }
 
 // Whether the storm covers any of a place when it has moved by `offset`.
-fn is_over(outline: Outline, offset: Offset, place: Place) -> Bool {
+fn is_overhead(outline: Outline, offset: Offset, place: Place) -> Bool {
   claim result == is_covered(place, outline, Slide { from: offset, to: offset }, Ratio.zero())
 
   standing = Leg { minutes: Span { first: 0, last: 1 }, slide: Slide { from: offset, to: offset } }
   var known_cover: Bool? = none
-  spans = spans_on_leg(outline, standing, place, edit known_cover)
+  spans = contacts_on_leg(outline, standing, place, edit known_cover)
   proof a_standing_storm_is_shown(spans, outline, standing, place)
   not spans.is_empty()
 }

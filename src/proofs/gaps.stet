@@ -45,21 +45,21 @@ proof fn a_gap_is_unbroken(
 proof fn a_gap_is_all_on_one_side(
   instant: Ratio,
   gap: Span,
-  on_edge: [Span],
+  touches: [Span],
   outline: Outline,
   leg: Leg,
   place: Place,
 ) {
-  require shows_every_touch(on_edge, outline, leg, place)
-  require leg.minutes.holds(gap), is_in_gap(instant, gap, on_edge, leg)
+  require shows_every_touch(touches, outline, leg, place)
+  require leg.minutes.holds(gap), is_in_gap(instant, gap, touches, leg)
   claim is_covered(place, outline, leg.slide, instant) == is_inside_during(gap, outline, leg, place)
 
-  a_touch_is_shown(on_edge, outline, leg, place, instant)
+  a_touch_is_shown(touches, outline, leg, place, instant)
   one_point_tells(place, outline, leg.slide, instant)
   if starts_inside(place, outline, leg.slide, instant)
       != is_inside_during(gap, outline, leg, place) {
     sample = half_past(gap.first, leg.minutes)
-    half_past_is_in_gap(gap.first, gap, on_edge, leg)
+    half_past_is_in_gap(gap.first, gap, touches, leg)
     (early, late) = if instant.is_at_most(sample) { (instant, sample) } else { (sample, instant) }
     no_way_in_or_out_without_a_touch(place, outline, leg.slide, early, late)
     prove every touch: Ratio {
@@ -67,7 +67,7 @@ proof fn a_gap_is_all_on_one_side(
         not is_touched(place, outline, leg.slide, touch)
       }
     } by {
-      a_gap_is_unbroken(early, touch, late, gap, on_edge, leg)
+      a_gap_is_unbroken(early, touch, late, gap, touches, leg)
     }
   }
 }
@@ -138,36 +138,36 @@ proof fn a_minute_shows_its_instants(spans: [Span], leg: Leg, instant: Ratio) {
   claim if covers_minute(spans, minute_of(instant, leg)) { shows(spans, leg, instant) }
 }
 
-proof fn edges_and_gaps_show_all_cover(
-  on_edge: [Span],
+proof fn touches_and_gaps_show_all_cover(
+  touches: [Span],
   between: [Span],
   inside: [Span],
   outline: Outline,
   leg: Leg,
   place: Place,
 ) {
-  require shows_every_touch(on_edge, outline, leg, place)
+  require shows_every_touch(touches, outline, leg, place)
   require every minute in leg.minutes.first..leg.minutes.last {
-    covers_minute(on_edge, minute) or covers_minute(between, minute)
+    covers_minute(touches, minute) or covers_minute(between, minute)
   }
 
-  require every gap in between { gap.is_gap_in(on_edge) and leg.minutes.holds(gap) }
+  require every gap in between { gap.is_gap_in(touches) and leg.minutes.holds(gap) }
   require every gap in between {
     if is_inside_during(gap, outline, leg, place) { inside.has(gap) }
   }
 
-  claim shows_all_cover(on_edge + inside, outline, leg, place)
+  claim shows_all_cover(touches + inside, outline, leg, place)
 
   prove every instant: Ratio {
     if instant.is_from_0_to_1()
         and is_covered(place, outline, leg.slide, instant)
-        and not shows(on_edge, leg, instant) {
+        and not shows(touches, leg, instant) {
       shows(inside, leg, instant)
     }
   } by {
-    a_minute_shows_its_instants(on_edge, leg, instant)
+    a_minute_shows_its_instants(touches, leg, instant)
     if between.first_where(gap => instant.falls_in(leg.minutes, gap)) is some(found) {
-      a_gap_is_all_on_one_side(instant, found, on_edge, outline, leg, place)
+      a_gap_is_all_on_one_side(instant, found, touches, outline, leg, place)
     }
   }
 }

@@ -125,18 +125,18 @@ proof fn a_touch_is_needed(span: Span, outline: Outline, leg: Leg, place: Place)
 
 proof fn a_gap_inside_is_needed(
   gap: Span,
-  on_edge: [Span],
+  touches: [Span],
   outline: Outline,
   leg: Leg,
   place: Place,
 ) {
-  require shows_every_touch(on_edge, outline, leg, place)
-  require leg.minutes.holds(gap), gap.is_gap_in(on_edge), is_inside_during(gap, outline, leg, place)
+  require shows_every_touch(touches, outline, leg, place)
+  require leg.minutes.holds(gap), gap.is_gap_in(touches), is_inside_during(gap, outline, leg, place)
   claim is_needed(gap, outline, leg, place)
 
   prove every minute in gap.first..gap.last {
     has_contact_on_leg(outline, leg, place, minute, minute + 1)
   } by {
-    a_gap_is_all_on_one_side(half_past(minute, leg.minutes), gap, on_edge, outline, leg, place)
+    a_gap_is_all_on_one_side(half_past(minute, leg.minutes), gap, touches, outline, leg, place)
   }
 }
