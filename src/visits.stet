@@ -213,7 +213,7 @@ fn contacts_on_track(forecast: Forecast, place: Place) -> List<Span> {
   claim every span in result { forecast.minutes().holds(span) }
 
   bounds = bounds_around(place.segments)
-  var found = List<Span>(), known_cover: Bool? = none
+  var found = List<Span>(), starts_covered: Bool? = none
   for at in 0..forecast.leg_count() {
     invariant every done in 0..at {
       shows_every_touch(found, forecast.outline, forecast.leg(done), place)
@@ -228,7 +228,7 @@ fn contacts_on_track(forecast: Forecast, place: Place) -> List<Span> {
     }
 
     invariant every span in found { forecast.minutes().holds(span) }
-    invariant if known_cover is some(known) {
+    invariant if starts_covered is some(known) {
       at > 0
         and known == is_covered(place, forecast.outline, forecast.leg(at - 1).slide, Ratio.one())
     }
@@ -237,46 +237,50 @@ fn contacts_on_track(forecast: Forecast, place: Place) -> List<Span> {
     proof cover_carries_over(forecast, at, place)
     proof far_places_are_never_covered(found, forecast.outline, leg, place, bounds)
     if forecast.outline.bounds.swept(leg.slide.from, leg.slide.to).overlaps(bounds) {
-      found.append(contacts_on_leg(forecast.outline, leg, place, edit known_cover))
+      LegContacts { spans, ends_covered } =
+        contacts_on_leg(forecast.outline, leg, place, starts_covered)
+      found.append(spans)
+      starts_covered = ends_covered
     } else {
-      known_cover = none
+      starts_covered = false
     }
   }
 
   merge(found)
 }
 
-// `known_cover` says whether the storm is over the place as the leg starts, if that's known, and is
-// left saying the same of its end. That saves looking again on every leg that has no touch.
+// `ends_covered` says whether the storm is over the place as the leg ends, if that's known.
+data LegContacts { spans: List<Span>, ends_covered: Bool? }
+
+// A place can't go in or out of the storm without a touch. So if the leg before has settled
+// `starts_covered`, a leg with no touch needn't try a ray with every edge (test/slow_storm.sh).
 fn contacts_on_leg(
   outline: Outline,
   leg: Leg,
   place: Place,
-  edit known_cover: Bool?,
-) -> List<Span> {
-  proved require if known_cover is some(known) {
+  starts_covered: Bool? = none,
+) -> LegContacts {
+  proved require if starts_covered is some(known) {
     known == is_covered(place, outline, leg.slide, Ratio.zero())
   }
 
-  claim if known_cover is some(known) {
+  claim if result.ends_covered is some(known) {
     known == is_covered(place, outline, leg.slide, Ratio.one())
   }
 
-  claim shows_every_touch(result, outline, leg, place)
-  claim shows_all_cover(result, outline, leg, place)
-  claim every span in result { is_needed(span, outline, leg, place) }
-  claim every span in result { leg.minutes.holds(span) }
+  claim shows_every_touch(result.spans, outline, leg, place)
+  claim shows_all_cover(result.spans, outline, leg, place)
+  claim every span in result.spans { is_needed(span, outline, leg, place) }
+  claim every span in result.spans { leg.minutes.holds(span) }
 
   touches = touches_of_place(outline, leg, place)
   if not touches.is_empty() {
-    known_cover = none
-    return with_gaps_inside(touches, outline, leg, place)
+    return LegContacts { spans: with_gaps_inside(touches, outline, leg, place), ends_covered: none }
   }
 
   proof an_untouched_leg_is_all_on_one_side(outline, leg, place)
-  is_inside = known_cover else lies_inside(leg.minutes, outline, leg, place)
-  known_cover = is_inside
-  if is_inside { [leg.minutes] } else { [] }
+  is_inside = starts_covered else lies_inside(leg.minutes, outline, leg, place)
+  LegContacts { spans: if is_inside { [leg.minutes] } else { [] }, ends_covered: is_inside }
 }
 
 fn with_gaps_inside(touches: [Span], outline: Outline, leg: Leg, place: Place) -> List<Span> {
@@ -389,9 +393,10 @@ fn half_a_minute_into(gap: Span, leg: Span) -> Fraction {
 fn is_overhead(outline: Outline, offset: Offset, place: Place) -> Bool {
   claim result == is_covered(place, outline, Slide { from: offset, to: offset }, Ratio.zero())
 
+  // A storm that stands there meets just the places that it covers, so this needs no geometry of
+  // its own. A leg has to last a while, and any minutes would do.
   standing = Leg { minutes: Span { first: 0, last: 1 }, slide: Slide { from: offset, to: offset } }
-  var known_cover: Bool? = none
-  spans = contacts_on_leg(outline, standing, place, edit known_cover)
+  spans = contacts_on_leg(outline, standing, place).spans
   proof a_standing_storm_is_shown(spans, outline, standing, place)
   not spans.is_empty()
 }

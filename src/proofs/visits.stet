@@ -59,6 +59,7 @@ proof fn far_places_are_never_covered(
 
   spec is_far = is_out_of_reach(bounds, outline.bounds, leg.slide)
   claim if is_far { shows_all_cover(spans, outline, leg, place) }
+  claim if is_far { not is_covered(place, outline, leg.slide, Ratio.one()) }
 
   if is_far {
     prove every instant: Ratio {
