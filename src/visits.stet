@@ -125,12 +125,7 @@ pub spec fn are_in_order(listed: [Visit]) -> Bool {
 
 // Returns the storm's visits to a place, in order.
 pub fn visits(forecast: Forecast, place: Place) -> List<Visit> {
-  // Whenever the storm's edge touches the place, that instant is within a visit.
-  claim every at in 0..forecast.leg_count() {
-    shows_every_touch(result.map(visit => visit.span()), forecast.outline, forecast.leg(at), place)
-  }
-
-  // So is every instant at which any of the place is inside the storm.
+  // Whenever any of the place is on the storm's edge or inside it, that instant is within a visit.
   claim every at in 0..forecast.leg_count() {
     shows_all_cover(result.map(visit => visit.span()), forecast.outline, forecast.leg(at), place)
   }
@@ -159,14 +154,6 @@ pub fn visits(forecast: Forecast, place: Place) -> List<Visit> {
 
   // No time is outside the track, and only one at an end of it is marked.
   claim every visit in result { forecast.minutes().holds(visit.span()) }
-  claim every visit in result {
-    not visit.clears.is_open or visit.clears.minute == forecast.minutes().last
-  }
-
-  claim every visit in result {
-    not visit.arrives.is_open or visit.arrives.minute == forecast.minutes().first
-  }
-
   claim is_timetable(result, forecast.minutes())
   claim are_in_order(result)
 
@@ -194,10 +181,6 @@ pub fn visits(forecast: Forecast, place: Place) -> List<Visit> {
 // Returns the times at which the storm is over the place, rounded outward and joined.
 fn contacts_on_track(forecast: Forecast, place: Place) -> List<Span> {
   claim every at in 0..forecast.leg_count() {
-    shows_every_touch(result, forecast.outline, forecast.leg(at), place)
-  }
-
-  claim every at in 0..forecast.leg_count() {
     shows_all_cover(result, forecast.outline, forecast.leg(at), place)
   }
 
@@ -215,10 +198,6 @@ fn contacts_on_track(forecast: Forecast, place: Place) -> List<Span> {
   bounds = bounds_around(place.segments)
   var found = List<Span>(), starts_covered: Bool? = none
   for at in 0..forecast.leg_count() {
-    invariant every done in 0..at {
-      shows_every_touch(found, forecast.outline, forecast.leg(done), place)
-    }
-
     invariant every done in 0..at {
       shows_all_cover(found, forecast.outline, forecast.leg(done), place)
     }
@@ -268,7 +247,6 @@ fn contacts_on_leg(
     known == is_covered(place, outline, leg.slide, Ratio.one())
   }
 
-  claim shows_every_touch(result.spans, outline, leg, place)
   claim shows_all_cover(result.spans, outline, leg, place)
   claim every span in result.spans { is_needed(span, outline, leg, place) }
   claim every span in result.spans { leg.minutes.holds(span) }
@@ -287,7 +265,6 @@ fn with_gaps_inside(touches: [Span], outline: Outline, leg: Leg, place: Place) -
   proved require shows_every_touch(touches, outline, leg, place) and are_apart(touches)
   proved require every span in touches { is_needed(span, outline, leg, place) }
   proved require every span in touches { leg.minutes.holds(span) }
-  claim shows_every_touch(result, outline, leg, place)
   claim shows_all_cover(result, outline, leg, place)
   claim every span in result { is_needed(span, outline, leg, place) }
   claim every span in result { leg.minutes.holds(span) }

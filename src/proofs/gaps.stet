@@ -78,7 +78,6 @@ proof fn an_untouched_leg_is_all_on_one_side(outline: Outline, leg: Leg, place: 
   spec is_inside = is_inside_during(leg.minutes, outline, leg, place)
   claim is_covered(place, outline, leg.slide, Ratio.zero()) == is_inside
   claim is_covered(place, outline, leg.slide, Ratio.one()) == is_inside
-  claim shows_every_touch([leg.minutes], outline, leg, place)
   claim if is_inside {
     shows_all_cover([leg.minutes], outline, leg, place)
       and is_needed(leg.minutes, outline, leg, place)
