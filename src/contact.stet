@@ -7,7 +7,7 @@
 part proofs/contact, proofs/shared_point
 
 import big { Integer }
-import ./plane { Bounds, Offset, Point, Segment }
+import ./plane { Offset, Point, Segment }
 import ./window { Ratio, Window, is_within }
 
 // A steady move in a straight line, from one offset to another.
@@ -46,37 +46,6 @@ pub spec fn touch_at(instant: Ratio, edge: Segment, slide: Slide, fixed: Segment
   }
 }
 
-// Whether the edge never touches a segment that's within `bounds`.
-pub spec fn stays_clear(edge: Segment, slide: Slide, bounds: Bounds) -> Bool {
-  every fixed: Segment {
-    every meeting: Meeting {
-      not (bounds.holds(fixed.bounds()) and meeting.happens(edge, slide, fixed))
-    }
-  }
-}
-
-// A quick test of whether anything within `moving` could slide onto anything within `fixed`.
-pub inline fn may_meet(moving: Bounds, slide: Slide, fixed: Bounds) -> Bool {
-  claim every edge: Segment {
-    if moving.holds(edge.bounds()) and not result { stays_clear(edge, slide, fixed) }
-  } by {
-    prove every instant: Ratio {
-      if instant.is_from_0_to_1() { not bounds_meet_at(instant, moving, slide, fixed) }
-    } by {
-      // At any instant, the slide is between its two ends, both east and north.
-      stays_between(instant, slide.from.x, slide.to.x)
-      stays_between(instant, slide.from.y, slide.to.y)
-    }
-
-    far_edges_stay_clear(edge, moving, slide, fixed)
-  }
-
-  if not moving.swept(slide.from, slide.to).overlaps(fixed) { return false }
-
-  // The bounds of a diagonal sweep take in much ground on each side that it never passes over.
-  not moving.offsets_onto(fixed).surely_misses_line(slide.from, slide.to)
-}
-
 // Returns the part of the slide in which `edge` touches `fixed`, or none if it never does.
 pub fn touching(edge: Segment, slide: Slide, fixed: Segment) -> Window? {
   // No touch is missed.
@@ -95,31 +64,7 @@ pub fn touching(edge: Segment, slide: Slide, fixed: Segment) -> Window? {
     no_gap_means_touch(instant, edge, slide, fixed)
   }
 
-  if not may_touch(edge, slide, fixed) { return none }
   overlap_on_every_axis(edge, slide, fixed)
-}
-
-// The quick test for two segments. A long, slanting one has wide bounds, so its line is tried too.
-inline fn may_touch(edge: Segment, slide: Slide, fixed: Segment) -> Bool {
-  claim every meeting: Meeting {
-    if meeting.happens(edge, slide, fixed) { result }
-  } by {
-    meeting_is_on_both_lines(meeting, edge, slide, fixed)
-  }
-
-  if not may_meet(edge.bounds(), slide, fixed.bounds()) { return false }
-
-  // Seen from the storm, it's the fixed segment that moves, the opposite way.
-  edge_sweep = edge.bounds().swept(slide.from, slide.to)
-  fixed_sweep = fixed.bounds().swept(slide.from.reversed(), slide.to.reversed())
-  not edge_sweep.surely_misses_line(fixed.from.offset(), fixed.to.offset())
-    and not fixed_sweep.surely_misses_line(edge.from.offset(), edge.to.offset())
-}
-
-pub fn touches_at_rest(a: Segment, b: Segment) -> Bool {
-  // An outline can have millions of pairs to try, and the bounds save a call for nearly all.
-  a.bounds().overlaps(b.bounds())
-    and touching(a, Slide { from: no_offset, to: no_offset }, b) is not none
 }
 
 fn overlap_on_every_axis(edge: Segment, slide: Slide, fixed: Segment) -> Window? {

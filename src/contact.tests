@@ -1,14 +1,18 @@
+import ./rejections { may_touch }
 import ./spans { Span }
 
-fn line(x1: Int, y1: Int, x2: Int, y2: Int) -> Segment {
+pub fn line(x1: Int, y1: Int, x2: Int, y2: Int) -> Segment {
   Segment { from: Point { x: x1, y: y1 }, to: Point { x: x2, y: y2 } }
 }
 
-fn dot(x: Int, y: Int) -> Segment { line(x, y, x, y) }
+pub fn dot(x: Int, y: Int) -> Segment { line(x, y, x, y) }
 
 // The minutes in which `edge` touches `fixed`, if it moves by (x, y) in 100 minutes.
 fn minutes(edge: Segment, x: Int, y: Int, fixed: Segment) -> (Int, Int)? {
-  window = try touching(edge, Slide { from: no_offset, to: Offset { x, y } }, fixed)
+  slide = Slide { from: no_offset, to: Offset { x, y } }
+  is_kept = may_touch(edge, slide, fixed)
+  window = try touching(edge, slide, fixed)
+  expect is_kept  // The quick test never rules out a touch.
   span = window.rounded_out(Span { first: 0, last: 100 })
   (span.first, span.last)
 }
@@ -40,21 +44,4 @@ test "the largest coordinates are exact" {
   expect minutes(diagonal, 0, 0, dot(high - 1, high - 1)) == (0, 100)
   expect minutes(diagonal, 0, 0, dot(high - 1, high)) is none
   expect minutes(diagonal, 0, 3, dot(high - 1, high)) == (33, 34)
-}
-
-test "a long, slanting line is quickly ruled out, unless it's at least grazed" {
-  (slope, slide) = (line(0, 0, 100, 100), Slide { from: no_offset, to: Offset { x: 10, y: 0 } })
-  expect may_touch(slope, slide, dot(60, 50)) and not may_touch(slope, slide, dot(61, 50))
-  expect may_touch(dot(40, 50), slide, slope) and not may_touch(dot(39, 50), slide, slope)
-}
-
-test "what lies beside a diagonal slide is quickly ruled out, unless it's at least grazed" {
-  (x, y) = (each(1, -1), each(1, -1))
-  (moving, slide) = (
-    line(0, 0, 10 * x, 10 * y).bounds(),
-    Slide { from: no_offset, to: Offset { x: 90 * x, y: 90 * y } },
-  )
-  for across in -12..=12 {
-    expect may_meet(moving, slide, dot(50 * x + across, 50 * y).bounds()) == (across.abs() <= 10)
-  }
 }

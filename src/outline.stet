@@ -1,8 +1,9 @@
 // A storm's outline: a polygon that doesn't cross or touch itself.
 import big { Integer }
-import ./contact { Slide, may_meet, stays_clear, touches_at_rest }
+import ./contact { Slide, no_offset, touching }
 import ./inside { Spot, floor_settles_most_edges }
 import ./plane { Bounds, Point, Segment, are_joined, bounds_around, form_a_loop, stretches }
+import ./rejections { may_touch, slides_clear, stays_clear }
 import ./window { Fraction }
 
 pub type Outline { pub readonly edges: List<Segment>, pub readonly bounds: Bounds, arcs: List<Arc> }
@@ -87,6 +88,15 @@ fn doubles_back(edge: Segment, next: Segment) -> Bool {
   touches_at_rest(edge, Segment.dot(next.to)) or touches_at_rest(next, Segment.dot(edge.from))
 }
 
+fn touches_at_rest(a: Segment, b: Segment) -> Bool {
+  at_rest = Slide { from: no_offset, to: no_offset }
+
+  // An outline can have millions of pairs to try, and this is the quickest test for nearly all.
+  a.bounds().overlaps(b.bounds())
+    and may_touch(a, at_rest, b)
+    and touching(a, at_rest, b) is not none
+}
+
 // Returns the edges that may touch anything within `bounds` during the slide.
 pub fn Outline.edges_near(self, slide: Slide, bounds: Bounds) -> List<Segment> {
   claim every edge in result { @edges.has(edge) }
@@ -99,8 +109,8 @@ fn Arc.edges_near(self, slide: Slide, bounds: Bounds) -> List<Segment> {
   claim every edge in result { @edges.has(edge) }
   claim every edge in @edges { result.has(edge) or stays_clear(edge, slide, bounds) }
 
-  if not may_meet(@bounds, slide, bounds) { return [] }
-  @edges.filter(edge => may_meet(edge.bounds(), slide, bounds))
+  if slides_clear(@bounds, slide, bounds) { return [] }
+  @edges.filter(edge => not slides_clear(edge.bounds(), slide, bounds))
 }
 
 // Whether `point` is inside the outline at an instant of a slide. If it's exactly on an edge, the

@@ -1,7 +1,6 @@
 import random
 import ./model { is_simple }
 import ./scenes { random_point }
-import ./contact { no_offset }
 import ./plane { Offset }
 
 fn outline_of(corners: [(Int, Int)]) -> Outline { Outline(corners.map(((x, y)) => Point { x, y })) }

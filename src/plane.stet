@@ -1,7 +1,4 @@
 // Whole-number geometry on a flat map.
-part proofs/plane
-
-import ./window { Ratio }
 
 pub data Point { x: Int, y: Int }
 
@@ -100,27 +97,6 @@ pub fn Bounds.offsets_onto(self, other: Bounds) -> Bounds {
   }
 }
 
-// Whether these lie wholly to one side of the line through `from` and `to`. If the numbers are too
-// large to tell quickly, it says no, which leaves the question to exact arithmetic.
-pub fn Bounds.surely_misses_line(self, from: Offset, to: Offset) -> Bool {
-  claim every along: Ratio {
-    if result { not @holds_point(along, from, to) }
-  } by {
-    a_point_is_on_its_line(self, along, from, to)
-  }
-
-  // Measured from `from`, a point is on the line if its x times the rise is its y times the run.
-  (low_x, high_x) = scaled(@left - from.x, @right - from.x, to.y - from.y) else return false
-  (low_y, high_y) = scaled(@bottom - from.y, @top - from.y, to.x - from.x) else return false
-  high_x < low_y or high_y < low_x
-}
-
-// Returns both ends of a range times `factor`, lowest first, or none if they don't fit.
-fn scaled(low: i128, high: i128, factor: i128) -> (i128, i128)? {
-  (a, b) = (try low.checked_mul(factor), try high.checked_mul(factor))
-  (min(a, b), max(a, b))
-}
-
 // Returns the bounds of some segments, of which there must be at least one.
 pub fn bounds_around(segments: [Segment]) -> Bounds {
   require not segments.is_empty()
@@ -142,12 +118,4 @@ pub fn bounds_around(segments: [Segment]) -> Bounds {
 
 pub spec fn Bounds.holds(self, inner: Bounds) -> Bool {
   @left <= inner.left and inner.right <= @right and @bottom <= inner.bottom and inner.top <= @top
-}
-
-// Whether these hold the point that's `along` the way from `from` to `to`.
-pub spec fn Bounds.holds_point(self, along: Ratio, from: Offset, to: Offset) -> Bool {
-  scale = along.denominator
-  scale > 0
-    and @left * scale <= along.between(from.x, to.x) <= @right * scale
-    and @bottom * scale <= along.between(from.y, to.y) <= @top * scale
 }

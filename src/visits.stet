@@ -17,6 +17,7 @@ import ./forecast { Forecast, Leg }
 import ./outline { Outline }
 import ./places { Place }
 import ./plane { Bounds, Offset, Segment, bounds_around, stretches }
+import ./rejections { may_touch }
 import ./spans { Span, are_apart, covers, covers_minute, gaps, merge }
 import ./window { Fraction, Ratio, Window, time_moves_forward }
 
@@ -349,7 +350,7 @@ fn touches_of_segment(edges: [Segment], leg: Leg, segment: Segment) -> List<Span
 
   var found = List<Span>()
   for edge in edges {
-    if touching(edge, leg.slide, segment) is some(window) {
+    if may_touch(edge, leg.slide, segment) and touching(edge, leg.slide, segment) is some(window) {
       span = window.rounded_out(leg.minutes)
       proof a_rounded_window_is_a_touch(span, window, edge, leg, segment)
       found.push(span)

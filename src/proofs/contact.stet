@@ -77,60 +77,10 @@ pub proof fn meeting_overlaps_bounds(
 proof fn meeting_leaves_no_gap(meeting: Meeting, edge: Segment, slide: Slide, fixed: Segment) {
   require meeting.happens(edge, slide, fixed)
   claim shows_no_gap(meeting.instant(), edge, slide, fixed)
-  claim edge.bounds().swept(slide.from, slide.to).overlaps(fixed.bounds())
 
-  // A shared point is in both shadows on the edge's normal.
+  // A shared point is in both shadows, on any axis.
   meeting_overlaps_shadows(edge.normal(), meeting, edge, slide, fixed)
-
-  // The same goes for the fixed segment's normal, and for east and north, which give the bounds.
   meeting_overlaps_shadows(fixed.normal(), meeting, edge, slide, fixed)
-  meeting_overlaps_bounds(meeting, edge, slide, fixed)
-}
-
-spec fn bounds_meet_at(instant: Ratio, moving: Bounds, slide: Slide, fixed: Bounds) -> Bool {
-  (x, y) = (instant.between(slide.from.x, slide.to.x), instant.between(slide.from.y, slide.to.y))
-  scale = instant.denominator
-  (fixed.left - moving.right) * scale <= x <= (fixed.right - moving.left) * scale
-    and (fixed.bottom - moving.top) * scale <= y <= (fixed.top - moving.bottom) * scale
-}
-
-proof fn far_edges_stay_clear(edge: Segment, moving: Bounds, slide: Slide, bounds: Bounds) {
-  require moving.holds(edge.bounds())
-  require every instant: Ratio {
-    if instant.is_from_0_to_1() { not bounds_meet_at(instant, moving, slide, bounds) }
-  }
-
-  claim stays_clear(edge, slide, bounds)
-
-  prove every fixed: Segment {
-    every meeting: Meeting {
-      if bounds.holds(fixed.bounds()) and meeting.happens(edge, slide, fixed) {
-        bounds_meet_at(meeting.instant(), moving, slide, bounds)
-      }
-    }
-  } by {
-    bounds_hold_every_point(moving, edge, meeting.fraction(meeting.along_edge))
-    bounds_hold_every_point(bounds, fixed, meeting.fraction(meeting.along_fixed))
-  }
-}
-
-proof fn bounds_hold_every_point(bounds: Bounds, segment: Segment, fraction: Ratio) {
-  require bounds.holds(segment.bounds()), fraction.is_from_0_to_1()
-  claim bounds.holds_point(fraction, segment.from.offset(), segment.to.offset())
-}
-
-proof fn meeting_is_on_both_lines(meeting: Meeting, edge: Segment, slide: Slide, fixed: Segment) {
-  require meeting.happens(edge, slide, fixed)
-
-  spec on_edge = meeting.fraction(meeting.along_edge)
-  spec on_fixed = meeting.fraction(meeting.along_fixed)
-  spec edge_sweep = edge.bounds().swept(slide.from, slide.to)
-  spec fixed_sweep = fixed.bounds().swept(slide.from.reversed(), slide.to.reversed())
-  claim edge_sweep.holds_point(on_fixed, fixed.from.offset(), fixed.to.offset())
-  claim fixed_sweep.holds_point(on_edge, edge.from.offset(), edge.to.offset())
-
-  bounds_hold_every_point(edge.bounds(), edge, on_edge)
-  bounds_hold_every_point(fixed.bounds(), fixed, on_fixed)
-  stays_between(meeting.instant(), slide.from.x, slide.to.x)
-  stays_between(meeting.instant(), slide.from.y, slide.to.y)
+  meeting_overlaps_shadows(east, meeting, edge, slide, fixed)
+  meeting_overlaps_shadows(north, meeting, edge, slide, fixed)
 }
