@@ -13,8 +13,6 @@ pub spec fn Offset.leads(self, from: Point, to: Point) -> Bool {
 
 pub fn Offset.reversed(self) -> Offset { Offset { x: -@x, y: -@y } }
 
-pub fn Point.offset(self) -> Offset { Offset { x: @x, y: @y } }
-
 pub fn Point.offset_to(self, other: Point) -> Offset {
   Offset { x: i128(other.x) - @x, y: i128(other.y) - @y }
 }

@@ -2,7 +2,7 @@
 part proofs/rejections
 
 import ./contact { Meeting, Slide, stays_between }
-import ./plane { Bounds, Offset, Segment }
+import ./plane { Bounds, Segment }
 import ./window { Ratio }
 
 // Whether the edge never touches a segment that's within `bounds`.
@@ -33,7 +33,7 @@ pub inline fn slides_clear(moving: Bounds, slide: Slide, fixed: Bounds) -> Bool 
   if not moving.swept(slide.from, slide.to).overlaps(fixed) { return true }
 
   // The bounds of a diagonal sweep take in much ground on each side that it never passes over.
-  surely_misses_line(moving.offsets_onto(fixed), slide.from, slide.to)
+  surely_misses_line(moving.offsets_onto(fixed), Line.of_slide(slide))
 }
 
 // The quick test for two segments. A long, slanting one has wide bounds, so its line is tried too.
@@ -49,24 +49,35 @@ pub inline fn may_touch(edge: Segment, slide: Slide, fixed: Segment) -> Bool {
   // Seen from the storm, it's the fixed segment that moves, the opposite way.
   edge_sweep = edge.bounds().swept(slide.from, slide.to)
   fixed_sweep = fixed.bounds().swept(slide.from.reversed(), slide.to.reversed())
-  not surely_misses_line(edge_sweep, fixed.from.offset(), fixed.to.offset())
-    and not surely_misses_line(fixed_sweep, edge.from.offset(), edge.to.offset())
+  not surely_misses_line(edge_sweep, Line.of_segment(fixed))
+    and not surely_misses_line(fixed_sweep, Line.of_segment(edge))
 }
 
-// Whether `bounds` lie wholly to one side of the line through `from` and `to`. If the numbers are
-// too large to tell quickly, it says no, which leaves the question to exact arithmetic.
-fn surely_misses_line(bounds: Bounds, from: Offset, to: Offset) -> Bool {
+// An endless line through `x, y`, which goes `rise` to the north for each `run` to the east.
+data Line { x: i128, y: i128, run: i128, rise: i128 }
+
+fn Line.of_segment(segment: Segment) -> Line {
+  step = segment.from.offset_to(segment.to)
+  Line { x: segment.from.x, y: segment.from.y, run: step.x, rise: step.y }
+}
+
+fn Line.of_slide(slide: Slide) -> Line {
+  (from, to) = (slide.from, slide.to)
+  Line { x: from.x, y: from.y, run: to.x - from.x, rise: to.y - from.y }
+}
+
+// Whether `bounds` lie wholly to one side of the line. If the numbers are too large to tell
+// quickly, it says no, which leaves the question to exact arithmetic.
+fn surely_misses_line(bounds: Bounds, line: Line) -> Bool {
   claim every along: Ratio {
-    if result { not holds_point(bounds, along, from, to) }
+    if result { not holds_point(bounds, along, line) }
   } by {
-    a_point_is_on_its_line(bounds, along, from, to)
+    a_point_is_on_its_line(bounds, along, line)
   }
 
-  // Measured from `from`, a point is on the line if its x times the rise is its y times the run.
-  (low_x, high_x) =
-    scaled(bounds.left - from.x, bounds.right - from.x, to.y - from.y) else return false
-  (low_y, high_y) =
-    scaled(bounds.bottom - from.y, bounds.top - from.y, to.x - from.x) else return false
+  // Measured from `x, y`, a point is on the line if its x times the rise is its y times the run.
+  (low_x, high_x) = scaled(bounds.left - line.x, bounds.right - line.x, line.rise) else return false
+  (low_y, high_y) = scaled(bounds.bottom - line.y, bounds.top - line.y, line.run) else return false
   high_x < low_y or high_y < low_x
 }
 

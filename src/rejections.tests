@@ -1,4 +1,5 @@
 import ./contact { dot, line, no_offset }
+import ./plane { Offset }
 
 test "a long, slanting line is quickly ruled out, unless it's at least grazed" {
   (slope, slide) = (line(0, 0, 100, 100), Slide { from: no_offset, to: Offset { x: 10, y: 0 } })

@@ -1,12 +1,12 @@
 // Why what the quick tests rule out never touches.
 part of rejections
 
-// Whether `bounds` hold the point that's `along` the way from `from` to `to`.
-spec fn holds_point(bounds: Bounds, along: Ratio, from: Offset, to: Offset) -> Bool {
+// Whether `bounds` hold the point of a line that's `along` of its run and rise from its `x, y`.
+spec fn holds_point(bounds: Bounds, along: Ratio, line: Line) -> Bool {
   scale = along.denominator
   scale > 0
-    and bounds.left * scale <= along.between(from.x, to.x) <= bounds.right * scale
-    and bounds.bottom * scale <= along.between(from.y, to.y) <= bounds.top * scale
+    and bounds.left * scale <= along.between(line.x, line.x + line.run) <= bounds.right * scale
+    and bounds.bottom * scale <= along.between(line.y, line.y + line.rise) <= bounds.top * scale
 }
 
 spec fn bounds_meet_at(instant: Ratio, moving: Bounds, slide: Slide, fixed: Bounds) -> Bool {
@@ -38,7 +38,7 @@ proof fn far_edges_stay_clear(edge: Segment, moving: Bounds, slide: Slide, bound
 
 proof fn bounds_hold_every_point(bounds: Bounds, segment: Segment, fraction: Ratio) {
   require bounds.holds(segment.bounds()), fraction.is_from_0_to_1()
-  claim holds_point(bounds, fraction, segment.from.offset(), segment.to.offset())
+  claim holds_point(bounds, fraction, Line.of_segment(segment))
 }
 
 proof fn meeting_is_on_both_lines(meeting: Meeting, edge: Segment, slide: Slide, fixed: Segment) {
@@ -48,8 +48,8 @@ proof fn meeting_is_on_both_lines(meeting: Meeting, edge: Segment, slide: Slide,
   spec on_fixed = meeting.fraction(meeting.along_fixed)
   spec edge_sweep = edge.bounds().swept(slide.from, slide.to)
   spec fixed_sweep = fixed.bounds().swept(slide.from.reversed(), slide.to.reversed())
-  claim holds_point(edge_sweep, on_fixed, fixed.from.offset(), fixed.to.offset())
-  claim holds_point(fixed_sweep, on_edge, edge.from.offset(), edge.to.offset())
+  claim holds_point(edge_sweep, on_fixed, Line.of_segment(fixed))
+  claim holds_point(fixed_sweep, on_edge, Line.of_segment(edge))
 
   bounds_hold_every_point(edge.bounds(), edge, on_edge)
   bounds_hold_every_point(fixed.bounds(), fixed, on_fixed)
@@ -57,31 +57,29 @@ proof fn meeting_is_on_both_lines(meeting: Meeting, edge: Segment, slide: Slide,
   stays_between(meeting.instant(), slide.from.y, slide.to.y)
 }
 
-proof fn a_point_is_on_its_line(bounds: Bounds, along: Ratio, from: Offset, to: Offset) {
-  spec run = to.x - from.x
-  spec rise = to.y - from.y
-  spec left = (bounds.left - from.x) * rise
-  spec right = (bounds.right - from.x) * rise
-  spec bottom = (bounds.bottom - from.y) * run
-  spec top = (bounds.top - from.y) * run
-  claim if holds_point(bounds, along, from, to) {
+proof fn a_point_is_on_its_line(bounds: Bounds, along: Ratio, line: Line) {
+  spec left = (bounds.left - line.x) * line.rise
+  spec right = (bounds.right - line.x) * line.rise
+  spec bottom = (bounds.bottom - line.y) * line.run
+  spec top = (bounds.top - line.y) * line.run
+  claim if holds_point(bounds, along, line) {
     min(left, right) <= max(bottom, top) and min(bottom, top) <= max(left, right)
   }
 
-  if holds_point(bounds, along, from, to) {
+  if holds_point(bounds, along, line) {
     scaling_keeps_it_between(
-      bounds.left - from.x,
-      run * along.numerator,
-      bounds.right - from.x,
+      bounds.left - line.x,
+      line.run * along.numerator,
+      bounds.right - line.x,
       along.denominator,
-      rise,
+      line.rise,
     )
     scaling_keeps_it_between(
-      bounds.bottom - from.y,
-      rise * along.numerator,
-      bounds.top - from.y,
+      bounds.bottom - line.y,
+      line.rise * along.numerator,
+      bounds.top - line.y,
       along.denominator,
-      run,
+      line.run,
     )
   }
 }
