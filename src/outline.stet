@@ -2,23 +2,18 @@
 import big { Integer }
 import ./contact { Slide, no_offset, touching }
 import ./inside { Spot, floor_settles_most_edges }
-import ./plane { Bounds, Point, Segment, are_joined, bounds_around, form_a_loop, stretches }
-import ./rejections { may_touch, slides_clear, stays_clear }
+import ./plane { Bounds, Point, Segment, are_joined, bounds_around, form_a_loop }
+import ./rejections { Stretch, are_cut_from, may_touch, stretches }
 import ./window { Fraction }
 
-pub type Outline { pub readonly edges: List<Segment>, pub readonly bounds: Bounds, arcs: List<Arc> }
+pub type Outline {
+  pub readonly edges: List<Segment>,
+  pub readonly bounds: Bounds,
+  pub readonly stretches: List<Stretch>,  // They're kept since every place needs them on every leg.
+}
   claim form_a_loop(@edges)
   claim every edge in @edges { @bounds.holds(edge.bounds()) }
-  claim every edge in @edges {
-    any arc in @arcs { arc.edges.has(edge) }
-  }
-  claim every arc in @arcs {
-    every edge in arc.edges { @edges.has(edge) }
-  }
-
-// A stretch of the outline, whose bounds are kept since every place needs them on every leg.
-type Arc { edges: List<Segment>, bounds: Bounds }
-  claim every edge in @edges { @bounds.holds(edge.bounds()) }
+  claim are_cut_from(@stretches, @edges)
 
 pub type Flaw = too_few_corners | touches_itself(Segment, Segment)
 
@@ -59,8 +54,7 @@ pub fn Outline.new(corners: [Point]) -> Outline {
 
   if edges.size < 3 { fail Flaw.too_few_corners }
   if find_clash(edges) is some((a, b)) { fail Flaw.touches_itself(edges[a], edges[b]) }
-  arcs = stretches(edges).map(stretch => Arc { edges: stretch, bounds: bounds_around(stretch) })
-  Outline { bounds: bounds_around(edges), arcs, edges }
+  Outline { bounds: bounds_around(edges), stretches: stretches(edges), edges }
 }
 
 // Returns the positions of two edges that meet where they shouldn't, lowest first.
@@ -68,9 +62,13 @@ fn find_clash(edges: [Segment]) -> (Int, Int)? {
   // In order from west to east, an edge need only be tried with those that begin before it ends.
   west_to_east = List.filled_by(edges.size, at => at).sorted_by(at => edges[at].bounds().left)
   for rank, a in west_to_east {
+    bounds = edges[a].bounds()
     for b in west_to_east[rank + 1..] {
-      if edges[b].bounds().left > edges[a].bounds().right { break }
-      if clashes(edges, a, b) { return (min(a, b), max(a, b)) }
+      other = edges[b].bounds()
+      if other.left > bounds.right { break }
+
+      // There can still be millions of pairs, and their bounds rule out nearly all.
+      if bounds.overlaps(other) and clashes(edges, a, b) { return (min(a, b), max(a, b)) }
     }
   }
 
@@ -90,27 +88,7 @@ fn doubles_back(edge: Segment, next: Segment) -> Bool {
 
 fn touches_at_rest(a: Segment, b: Segment) -> Bool {
   at_rest = Slide { from: no_offset, to: no_offset }
-
-  // An outline can have millions of pairs to try, and this is the quickest test for nearly all.
-  a.bounds().overlaps(b.bounds())
-    and may_touch(a, at_rest, b)
-    and touching(a, at_rest, b) is not none
-}
-
-// Returns the edges that may touch anything within `bounds` during the slide.
-pub fn Outline.edges_near(self, slide: Slide, bounds: Bounds) -> List<Segment> {
-  claim every edge in result { @edges.has(edge) }
-  claim every edge in @edges { result.has(edge) or stays_clear(edge, slide, bounds) }
-
-  @arcs.flat_map(arc => arc.edges_near(slide, bounds))
-}
-
-fn Arc.edges_near(self, slide: Slide, bounds: Bounds) -> List<Segment> {
-  claim every edge in result { @edges.has(edge) }
-  claim every edge in @edges { result.has(edge) or stays_clear(edge, slide, bounds) }
-
-  if slides_clear(@bounds, slide, bounds) { return [] }
-  @edges.filter(edge => not slides_clear(edge.bounds(), slide, bounds))
+  may_touch(a, at_rest, b) and touching(a, at_rest, b) is not none
 }
 
 // Whether `point` is inside the outline at an instant of a slide. If it's exactly on an edge, the

@@ -32,28 +32,6 @@ pub spec fn form_a_loop(segments: [Segment]) -> Bool {
   segments.size > 0 and are_joined(segments) and segments[segments.size - 1].to == segments[0].from
 }
 
-const segments_per_stretch = 32  // This only affects speed.
-
-// Cuts a road or an outline into stretches, so that a look at one's bounds can rule out all of it.
-pub fn stretches(segments: [Segment]) -> List<[Segment]> {
-  claim every segment in segments {
-    any stretch in result { stretch.has(segment) }
-  }
-
-  claim every stretch in result {
-    stretch.size > 0 and every segment in stretch { segments.has(segment) }
-  }
-
-  var found = List<[Segment]>(), start = 0
-  while start < segments.size {
-    end = min(start + segments_per_stretch, segments.size)
-    found.push(segments[start..end])
-    start = end
-  }
-
-  found
-}
-
 // Returns an offset at a right angle to the segment, toward its left. It's zero for a dot.
 pub fn Segment.normal(self) -> Offset {
   Offset { x: i128(@from.y) - @to.y, y: i128(@to.x) - @from.x }
@@ -71,7 +49,7 @@ pub fn Segment.bounds(self) -> Bounds {
   }
 }
 
-pub fn Bounds.overlaps(self, other: Bounds) -> Bool {
+pub inline fn Bounds.overlaps(self, other: Bounds) -> Bool {
   @left <= other.right and other.left <= @right and @bottom <= other.top and other.bottom <= @top
 }
 
@@ -86,7 +64,7 @@ pub fn Bounds.swept(self, from: Offset, to: Offset) -> Bounds {
 }
 
 // Returns the bounds of the offsets that these can be moved by, so as to overlap `other`.
-pub fn Bounds.offsets_onto(self, other: Bounds) -> Bounds {
+pub inline fn Bounds.offsets_onto(self, other: Bounds) -> Bounds {
   Bounds {
     left: other.left - @right,
     right: other.right - @left,
@@ -100,18 +78,14 @@ pub fn bounds_around(segments: [Segment]) -> Bounds {
   require not segments.is_empty()
   claim every segment in segments { result.holds(segment.bounds()) }
 
-  var around = segments[0].bounds()
+  var low = segments[0].from, high = segments[0].from
   for segment in segments {
-    bounds = segment.bounds()
-    around = Bounds {
-      left: min(around.left, bounds.left),
-      right: max(around.right, bounds.right),
-      bottom: min(around.bottom, bounds.bottom),
-      top: max(around.top, bounds.top),
-    }
+    (from, to) = (segment.from, segment.to)
+    low = Point { x: min(low.x, min(from.x, to.x)), y: min(low.y, min(from.y, to.y)) }
+    high = Point { x: max(high.x, max(from.x, to.x)), y: max(high.y, max(from.y, to.y)) }
   }
 
-  around
+  Bounds { left: low.x, right: high.x, bottom: low.y, top: high.y }
 }
 
 pub spec fn Bounds.holds(self, inner: Bounds) -> Bool {

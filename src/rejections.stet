@@ -2,8 +2,72 @@
 part proofs/rejections
 
 import ./contact { Meeting, Slide, stays_between }
-import ./plane { Bounds, Segment }
+import ./plane { Bounds, Segment, bounds_around }
 import ./window { Ratio }
+
+// Whether a storm that's drawn within `drawn` comes near `bounds` during the slide.
+pub inline fn is_in_reach(drawn: Bounds, slide: Slide, bounds: Bounds) -> Bool {
+  drawn.swept(slide.from, slide.to).overlaps(bounds)
+}
+
+// Returns those of a place's segments that the storm comes near.
+pub fn segments_in_reach(drawn: Bounds, slide: Slide, segments: [Segment]) -> List<Segment> {
+  segments.filter(segment => is_in_reach(drawn, slide, segment.bounds()))
+}
+
+// A run of a road's or an outline's segments, which one look at its bounds can rule out.
+pub type Stretch { pub readonly segments: List<Segment>, pub readonly bounds: Bounds }
+  claim every segment in @segments { @bounds.holds(segment.bounds()) }
+
+const segments_per_stretch = 32  // This only affects speed.
+
+// Whether the stretches have all of the segments, and no others.
+pub spec fn are_cut_from(cut: [Stretch], segments: [Segment]) -> Bool {
+  (every segment in segments {
+    any stretch in cut { stretch.segments.has(segment) }
+  })
+    and every stretch in cut {
+      stretch.segments.size > 0 and every segment in stretch.segments { segments.has(segment) }
+    }
+}
+
+pub inline fn stretches(segments: [Segment]) -> List<Stretch> {
+  claim are_cut_from(result, segments)
+
+  var found = List<Stretch>(), start = 0
+  while start < segments.size {
+    end = min(start + segments_per_stretch, segments.size)
+    found.push(Stretch {
+      segments: segments[start..end],
+      bounds: bounds_around(segments[start..end]),
+    })
+
+    start = end
+  }
+
+  found
+}
+
+// Returns the edges of an outline's stretches that may touch anything within `bounds`.
+pub fn edges_near(outline: [Stretch], slide: Slide, bounds: Bounds) -> List<Segment> {
+  claim every edge in result {
+    any stretch in outline { stretch.segments.has(edge) }
+  }
+
+  claim every stretch in outline {
+    every edge in stretch.segments { result.has(edge) or stays_clear(edge, slide, bounds) }
+  }
+
+  var near = List<Segment>()
+  for stretch in outline {
+    if slides_clear(stretch.bounds, slide, bounds) { continue }
+    for edge in stretch.segments {
+      if not slides_clear(edge.bounds(), slide, bounds) { near.push(edge) }
+    }
+  }
+
+  near
+}
 
 // Whether the edge never touches a segment that's within `bounds`.
 pub spec fn stays_clear(edge: Segment, slide: Slide, bounds: Bounds) -> Bool {
@@ -15,7 +79,7 @@ pub spec fn stays_clear(edge: Segment, slide: Slide, bounds: Bounds) -> Bool {
 }
 
 // Whether nothing within `moving` can slide onto anything within `fixed`.
-pub inline fn slides_clear(moving: Bounds, slide: Slide, fixed: Bounds) -> Bool {
+inline fn slides_clear(moving: Bounds, slide: Slide, fixed: Bounds) -> Bool {
   claim every edge: Segment {
     if moving.holds(edge.bounds()) and result { stays_clear(edge, slide, fixed) }
   } by {
@@ -30,7 +94,7 @@ pub inline fn slides_clear(moving: Bounds, slide: Slide, fixed: Bounds) -> Bool 
     far_edges_stay_clear(edge, moving, slide, fixed)
   }
 
-  if not moving.swept(slide.from, slide.to).overlaps(fixed) { return true }
+  if not is_in_reach(moving, slide, fixed) { return true }
 
   // The bounds of a diagonal sweep take in much ground on each side that it never passes over.
   surely_misses_line(moving.offsets_onto(fixed), Line.of_slide(slide))

@@ -16,8 +16,8 @@ import ./cover {
 import ./forecast { Forecast, Leg }
 import ./outline { Outline }
 import ./places { Place }
-import ./plane { Bounds, Offset, Segment, bounds_around, stretches }
-import ./rejections { may_touch }
+import ./plane { Bounds, Offset, Segment, bounds_around }
+import ./rejections { Stretch, edges_near, is_in_reach, may_touch, segments_in_reach, stretches }
 import ./spans { Span, are_apart, covers, covers_minute, gaps, merge }
 import ./window { Fraction, Ratio, Window, time_moves_forward }
 
@@ -216,7 +216,7 @@ fn contacts_on_track(forecast: Forecast, place: Place) -> List<Span> {
     leg = forecast.leg(at)
     proof cover_carries_over(forecast, at, place)
     proof far_places_are_never_covered(found, forecast.outline, leg, place, bounds)
-    if forecast.outline.bounds.swept(leg.slide.from, leg.slide.to).overlaps(bounds) {
+    if is_in_reach(forecast.outline.bounds, leg.slide, bounds) {
       LegContacts { spans, ends_covered } =
         contacts_on_leg(forecast.outline, leg, place, starts_covered)
       found.append(spans)
@@ -305,9 +305,8 @@ fn touches_of_place(outline: Outline, leg: Leg, place: Place) -> List<Span> {
   claim every span in result { leg.minutes.holds(span) }
   claim every span in result { is_needed(span, outline, leg, place) }
 
-  // Far segments go first, or a stretch's bounds could take in a storm that none of them is near.
-  reach = outline.bounds.swept(leg.slide.from, leg.slide.to)
-  in_reach = place.segments.filter(segment => reach.overlaps(segment.bounds()))
+  in_reach = segments_in_reach(outline.bounds, leg.slide, place.segments)
+  if in_reach.is_empty() { return [] }
   touches = stretches(in_reach).flat_map(stretch => touches_of_stretch(outline, leg, stretch))
   prove every segment in in_reach {
     every edge in outline.edges { shows_touches(touches, edge, leg, segment) }
@@ -321,22 +320,22 @@ fn touches_of_place(outline: Outline, leg: Leg, place: Place) -> List<Span> {
 }
 
 // Returns a span for each edge and each of the segments that touch during the leg.
-fn touches_of_stretch(outline: Outline, leg: Leg, stretch: [Segment]) -> List<Span> {
-  claim every segment in stretch {
+fn touches_of_stretch(outline: Outline, leg: Leg, stretch: Stretch) -> List<Span> {
+  claim every segment in stretch.segments {
     every edge in outline.edges { shows_touches(result, edge, leg, segment) }
   }
 
   claim every span in result {
-    any segment in stretch {
+    any segment in stretch.segments {
       any edge in outline.edges { is_a_touch(span, edge, leg, segment) }
     }
   }
 
   claim every span in result { leg.minutes.holds(span) }
 
-  near = outline.edges_near(leg.slide, bounds_around(stretch))
+  near = edges_near(outline.stretches, leg.slide, stretch.bounds)
   if near.is_empty() { return [] }
-  stretch.flat_map(segment => touches_of_segment(near, leg, segment))
+  stretch.segments.flat_map(segment => touches_of_segment(near, leg, segment))
 }
 
 // Returns a span for each of the edges that touches the segment during the leg.
