@@ -1,4 +1,20 @@
-// Quick tests that rule out a touch, so that few pairs are left for exact arithmetic.
+// Quick tests that rule out a touch, so that few pairs are left for exact arithmetic. They only
+// affect speed. For each place and leg, src/visits.stet applies them in this order:
+//
+// 1. `is_in_reach` skips the leg if the storm comes nowhere near the place.
+// 2. `segments_in_reach` drops the place's far segments. Otherwise a stretch's bounds could take in
+//    a storm that none of its segments is near, as for the long roads in test/diagonal.sh.
+// 3. `stretches` groups the segments that are left, as it has the outline's edges.
+// 4. `edges_near` finds the edges for each of those stretches. It tries `slides_clear` on each
+//    stretch of the outline, and then on each edge that's left. The round storm in
+//    test/slow_storm.sh needs the stretches, on every map.
+// 5. `may_touch` takes one of those edges and one segment. It tries `slides_clear` on the pair, and
+//    then `surely_misses_line` with the line of each. The highways and the diamond in
+//    test/slow_storm.sh need those lines.
+//
+// `slides_clear` itself tries `is_in_reach`, and then `surely_misses_line` with the slide's line,
+// which the long legs in test/diagonal.sh need. No script depends on step 1, or on trying
+// `slides_clear` for single edges in both 4 and 5.
 part proofs/rejections
 
 import ./contact { Meeting, Slide, stays_between }
@@ -48,6 +64,15 @@ pub inline fn stretches(segments: [Segment]) -> List<Stretch> {
   found
 }
 
+// Whether the edge never touches a segment that's within `bounds`.
+pub spec fn stays_clear(edge: Segment, slide: Slide, bounds: Bounds) -> Bool {
+  every fixed: Segment {
+    every meeting: Meeting {
+      not (bounds.holds(fixed.bounds()) and meeting.happens(edge, slide, fixed))
+    }
+  }
+}
+
 // Returns the edges of an outline's stretches that may touch anything within `bounds`.
 pub fn edges_near(outline: [Stretch], slide: Slide, bounds: Bounds) -> List<Segment> {
   claim every edge in result {
@@ -67,15 +92,6 @@ pub fn edges_near(outline: [Stretch], slide: Slide, bounds: Bounds) -> List<Segm
   }
 
   near
-}
-
-// Whether the edge never touches a segment that's within `bounds`.
-pub spec fn stays_clear(edge: Segment, slide: Slide, bounds: Bounds) -> Bool {
-  every fixed: Segment {
-    every meeting: Meeting {
-      not (bounds.holds(fixed.bounds()) and meeting.happens(edge, slide, fixed))
-    }
-  }
 }
 
 // Whether nothing within `moving` can slide onto anything within `fixed`.
@@ -100,7 +116,7 @@ inline fn slides_clear(moving: Bounds, slide: Slide, fixed: Bounds) -> Bool {
   surely_misses_line(moving.offsets_onto(fixed), Line.of_slide(slide))
 }
 
-// The quick test for two segments. A long, slanting one has wide bounds, so its line is tried too.
+// Whether two segments may touch. A long, slanting one has wide bounds, so its line is tried too.
 pub inline fn may_touch(edge: Segment, slide: Slide, fixed: Segment) -> Bool {
   claim every meeting: Meeting {
     if meeting.happens(edge, slide, fixed) { result }
