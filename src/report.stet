@@ -2,12 +2,13 @@
 import unicode
 import ./changes { changes }
 import ./clock { ClockTime, Zone }
+import ./comparison { ChangedPlace, Comparison }
 import ./differences { Change, Shift }
 import ./forecast { Forecast }
 import ./past { Past }
 import ./places { Place }
 import ./spans { Span }
-import ./tolerance { Tolerance, is_left_out }
+import ./tolerance { Tolerance }
 import ./visits { Visit, are_in_order, is_there_at_end, is_there_at_start, is_timetable, visits }
 
 // A line of the timetable: the `number`th of a place's `count` visits.
@@ -56,20 +57,42 @@ pub fn report(
   )
 
   (minutes, notation) = (forecast.minutes(), Notation.of(forecast))
-  found = places.map(place => visits(forecast, place))
-  above = above_changes(places, found, minutes, notation)
+  visits_by_place = places.map(place => visits(forecast, place))
+  above = above_changes(places, visits_by_place, minutes, notation)
   earlier = previous else return above
-  above + "\n" + comparison(places, found, minutes, earlier, tolerance, notation)
+
+  comparison = Comparison.of(places, visits_by_place, minutes, earlier, tolerance)
+  spaced(above, [
+    changes_section(comparison, earlier, minutes, tolerance, notation),
+    legend("the previous track", comparison.listed.map(changed => changed.was), visits_by_place),
+  ])
 }
 
-fn above_changes(places: [Place], found: [List<Visit>], minutes: Span, notation: Notation) -> Text {
-  sections = [
-    heading(minutes, notation),
-    timetable(places, found, notation),
-    not_reached(places, found, minutes.last, notation),
-  ]
+// Puts a blank line between sections, each of which is whole lines. Empty ones are left out.
+fn spaced(take first: Text, rest: [Text]) -> Text {
+  claim result.starts_with(old first)
 
-  sections.filter(section => not section.is_empty()).join("\n")
+  for section in rest {
+    if not section.is_empty() {
+      first.add("\n")
+      first.add(section)
+    }
+  }
+
+  first
+}
+
+fn above_changes(
+  places: [Place],
+  visits_by_place: [List<Visit>],
+  minutes: Span,
+  notation: Notation,
+) -> Text {
+  spaced(heading(minutes, notation), [
+    timetable(places, visits_by_place, notation),
+    legend("the track", visits_by_place, []),
+    not_reached(places, visits_by_place, minutes.last, notation),
+  ])
 }
 
 fn heading(minutes: Span, notation: Notation) -> Text {
@@ -83,25 +106,24 @@ spec fn Row.is_for(self, place: Place, listed: [Visit], index: Int) -> Bool {
   @place == place and listed.get(index) == @visit and @number == index + 1 and @count == listed.size
 }
 
-// `found` has the visits to each of `places`.
-fn rows_by_arrival(places: [Place], found: [List<Visit>]) -> List<Row> {
-  require found.size == places.size
+fn rows_by_arrival(places: [Place], visits_by_place: [List<Visit>]) -> List<Row> {
+  require visits_by_place.size == places.size
 
   // Each visit has its own row, and there are no others.
   claim every at, place in places {
-    every index in 0..found[at].size {
-      any row in result { row.is_for(place, found[at], index) }
+    every index in 0..visits_by_place[at].size {
+      any row in result { row.is_for(place, visits_by_place[at], index) }
     }
   }
 
-  claim result.size == found.sum(listed => listed.size)
+  claim result.size == visits_by_place.sum(listed => listed.size)
   claim every at in 1..result.size {
     result[at - 1].visit.arrives.minute <= result[at].visit.arrives.minute
   }
 
   var rows = List<Row>()
   for at, place in places {
-    listed = found[at]
+    listed = visits_by_place[at]
     rows.append(List.filled_by(listed.size, index => Row {
       place,
       visit: listed[index],
@@ -114,8 +136,8 @@ fn rows_by_arrival(places: [Place], found: [List<Visit>]) -> List<Row> {
   rows
 }
 
-fn timetable(places: [Place], found: [List<Visit>], notation: Notation) -> Text {
-  rows = rows_by_arrival(places, found)
+fn timetable(places: [Place], visits_by_place: [List<Visit>], notation: Notation) -> Text {
+  rows = rows_by_arrival(places, visits_by_place)
   if rows.is_empty() { return "" }
 
   var cells: List<List<Text>> = [["Arrives", "Clears", "Kind", "Place", "Visit"]]
@@ -129,56 +151,55 @@ fn timetable(places: [Place], found: [List<Visit>], notation: Notation) -> Text 
     ])
   }
 
-  unicode.format_table(cells, [:right, :right]) + legend("the track", found, [])
+  unicode.format_table(cells, [:right, :right])
 }
 
 fn not_reached(
   places: [Place],
-  found: [List<Visit>],
+  visits_by_place: [List<Visit>],
   last_minute: Int,
   notation: Notation,
 ) -> Text {
   var cells = List<List<Text>>()
   for at, place in places {
-    if found[at].is_empty() { cells.push([place.kind.name, place.name]) }
+    if visits_by_place[at].is_empty() { cells.push([place.kind.name, place.name]) }
   }
 
   if cells.is_empty() { return "" }
   "Not reached by {notation.named_time(last_minute)}\n{unicode.format_table(cells, [])}"
 }
 
-fn comparison(
-  places: [Place],
-  found: [List<Visit>],
-  minutes: Span,
+// Returns the changes under their heading, or the line that says that there are none.
+fn changes_section(
+  comparison: Comparison,
   previous: Forecast,
+  minutes: Span,
   tolerance: Tolerance?,
   notation: Notation,
 ) -> Text {
-  proved require every now in found { is_timetable(now, minutes) }
-
   // The reader is told to check the files just when the previous track misses the new one's start.
   claim result.starts_with("Check the files: ")
     != (previous.minutes().first <= minutes.first <= previous.minutes().last)
 
-  var cells = List<List<Text>>(), under_was = List<List<Visit>>(), left_out = 0
-  for at, place in places {
-    was = visits(previous, place)
-    if tolerance is some(limit) and is_left_out(was, found[at], minutes, limit) {
-      left_out += 1
-    } else {
-      rows = change_rows(place, was, found[at], minutes, notation)
-      if not rows.is_empty() { under_was.push(was) }
-      cells.append(rows)
-    }
-  }
-
   warning = wrong_file_line(previous.minutes(), minutes.first)
   since = "from the previous forecast ({notation.named_span(previous.minutes())})"
-  if cells.is_empty() and left_out == 0 { return "{warning}No changes {since}\n" }
-  if not cells.is_empty() { cells.insert(0, ["Kind", "Place", "Was", "Now", "Change"]) }
-  "{warning}Changes {since}\n{unicode.format_table(cells, [])}{left_out_line(left_out, tolerance)}"
-    + legend("the previous track", under_was, found)
+  if comparison.listed.is_empty() and comparison.left_out == 0 {
+    return "{warning}No changes {since}\n"
+  }
+
+  table_text = changes_table(comparison.listed, notation)
+  "{warning}Changes {since}\n{table_text}{left_out_line(comparison.left_out, tolerance)}"
+}
+
+fn changes_table(listed: [ChangedPlace], notation: Notation) -> Text {
+  if listed.is_empty() { return "" }
+
+  var cells: List<List<Text>> = [["Kind", "Place", "Was", "Now", "Change"]]
+  for changed in listed {
+    cells.append(change_rows(changed.place, changed.was, changed.now, changed.minutes, notation))
+  }
+
+  unicode.format_table(cells, [])
 }
 
 fn wrong_file_line(previous: Span, start: Int) -> Text {
@@ -311,5 +332,5 @@ fn legend(track: Str, shown: [List<Visit>], above: [List<Visit>]) -> Text {
     lines.add(">= The storm is still there when {track} ends.\n")
   }
 
-  if lines.is_empty() { "" } else { "\n{lines}" }
+  lines
 }
