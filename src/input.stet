@@ -17,8 +17,25 @@ fn Entry.expected(self, what: Str) -> Mistake {
   @mistake("expected {what}, but found \"{@label}\"")
 }
 
-// A track point's time. It has no zone if it's in bare minutes.
-data When { written: Text, minute: Int, zone: Zone? }
+// A track point's time, of either kind.
+type TrackTime = bare(Int) | clock(ClockTime)
+
+fn TrackTime.minute(self) -> Int {
+  match self {
+    :bare(minute) => minute
+    :clock(time) => time.minute
+  }
+}
+
+fn TrackTime.zone(self) -> Zone? {
+  if self is :clock(time) { time.zone } else { none }
+}
+
+// An "at" line, and the time that its label gives.
+data AtLine { entry: read Entry, time: TrackTime }
+
+// A track as it's read. Its first line sets its kind and zone, and the next has to follow its last.
+data TrackSoFar { points: List<TrackPoint>, first: AtLine, last: AtLine }
 
 spec fn says_something(line: Str) -> Bool { line.trim().size > 0 and line.trim()[0] != '#' }
 
@@ -87,102 +104,124 @@ pub fn read_forecast(text: Str) -> Forecast {
   // Each line that isn't blank or a comment is a track point, apart from one for the outline.
   claim if succeeds { result.track.size + 1 == entry_count(text) }
 
-  var drawn: Outline? = none, track = List<TrackPoint>(), before: When? = none, zone: Zone? = none
-  for done, entry in read_entries(text) {
-    invariant track.size == if drawn is none { done } else { done - 1 }
+  forecast_from(read_entries(text)).0
+}
+
+// Reads a forecast that's to be compared with `latest`.
+pub fn read_previous(text: Str, latest: Forecast) -> Forecast {
+  // It has a track point for each line too, apart from the outline's.
+  claim if succeeds { result.track.size + 1 == entry_count(text) }
+
+  // Clock times are never compared with bare minutes.
+  claim if succeeds { (result.zone is none) == (latest.zone is none) }
+
+  entries = read_entries(text)
+  (previous, first) = forecast_from(entries)
+  if (previous.zone is none) == (latest.zone is none) { return previous }
+  kind = if latest.zone is none { "bare minutes" } else { "a clock time" }
+  fail first.expected("{kind}, as the new forecast has")
+}
+
+// Returns the forecast, and the entry of its first track point.
+fn forecast_from(entries: [Entry]) -> (Forecast, read Entry) {
+  claim if succeeds { result.0.track.size + 1 == entries.size }
+
+  var drawn: Outline? = none, so_far: TrackSoFar? = none
+  for done, entry in entries {
+    invariant (so_far?.points.size else 0) == if drawn is none { done } else { done - 1 }
 
     if entry.keyword == "outline" and entry.label.is_empty() {
       if drawn is not none { fail entry.mistake("a forecast has only one outline") }
       drawn = Outline(entry.points) catch flaw { fail entry.mistake(describe_flaw(flaw)) }
     } else if entry.keyword == "at" {
-      when = read_when(entry, before)
-      if track.is_empty() { zone = when.zone }
-      track.push(read_track_point(entry, when))
-      before = when
+      if edit so_far is some(track) { track.add(entry) } else { so_far = TrackSoFar(entry) }
     } else {
       fail entry.mistake(`expected "outline:" or "at MINUTE:"`)
     }
   }
 
   outline = drawn else fail Mistake { line: none, message: "there's no outline" }
-  if track.size < 2 {
-    fail Mistake { line: none, message: `a track needs at least two "at" lines` }
-  }
-
-  Forecast { outline, track, zone }
+  too_short = Mistake { line: none, message: `a track needs at least two "at" lines` }
+  TrackSoFar { points, first, .. } = so_far else fail too_short
+  if points.size < 2 { fail too_short }
+  (Forecast { outline, track: points, zone: first.time.zone() }, first.entry)
 }
 
-// Reads a forecast that's to be compared with `latest`.
-pub fn read_previous(text: Str, latest: Forecast) -> Forecast {
-  // Clock times are never compared with bare minutes.
-  claim if succeeds { (result.zone is none) == (latest.zone is none) }
-
-  previous = read_forecast(text)
-  if (previous.zone is none) == (latest.zone is none) { return previous }
-  entries = read_entries(text)
-  first =
-    entries.first_where(entry => entry.keyword == "at") else panic("a track has a first point")
-  kind = if latest.zone is none { "bare minutes" } else { "a clock time" }
-  fail first.expected("{kind}, as the new forecast has")
+fn TrackSoFar.new(entry: Entry) -> TrackSoFar {
+  at = AtLine { entry, time: read_time(entry, none) }
+  TrackSoFar { points: [read_track_point(at)], first: at, last: at }
 }
 
-fn read_when(entry: Entry, before: When?) -> When {
+fn TrackSoFar.add(edit self, entry: Entry) {
+  from entry
+
+  @last = AtLine { entry, time: read_time(entry, @last) }
+  @points.push(read_track_point(@last))
+}
+
+fn read_track_point(at: AtLine) -> TrackPoint {
+  noun = if at.time is :bare(_) { "minute" } else { "time" }
+  [position] = at.entry.points else fail at.entry.mistake("a {noun} needs exactly one position")
+  TrackPoint { minute: at.time.minute(), position }
+}
+
+fn read_time(entry: Entry, before: AtLine?) -> TrackTime {
   // A time that's out of order, of the other kind or doesn't exist is refused, with its line.
   claim if succeeds and before is some(last) {
-    result.minute > last.minute and (result.zone is none) == (last.zone is none)
+    result.minute() > last.time.minute() and (result is :bare(_)) == (last.time is :bare(_))
   }
 
-  claim if succeeds and result.zone is some(zone) {
-    means_instant(entry.label) == result.minute
-      or (before is some(last)
-        and last.zone == zone
-        and result.minute < last.minute + 720
-        and means_time_of_day(entry.label) == (result.minute + zone.ahead).floor_mod(1440))
+  claim if succeeds and result is :clock(time) {
+    means_instant(entry.label) == time.minute
+      or (before?.time is some(:clock(last))
+        and last.zone == time.zone
+        and time.minute < last.minute + 720
+        and means_time_of_day(entry.label) == (time.minute + time.zone.ahead).floor_mod(1440))
   }
 
   claim if fails Mistake { line, .. } { line == entry.line }
 
-  if entry.label.has(':') { return read_clock_time(entry, before) }
-  if before is some(last) and last.zone is not none {
-    fail entry.expected("a clock time, as the track's first point has")
+  is_clock_time = entry.label.has(':')
+  last = before else {
+    if is_clock_time { return :clock(read_full_time(entry)) }
+    return :bare(read_number(entry.label, entry.line))
   }
 
-  minute = read_number(entry.label, entry.line)
-  if before is some(last) and minute <= last.minute {
-    fail entry.mistake("minute {minute} isn't later than minute {last.minute}")
+  match last.time {
+    :bare(minute) if not is_clock_time => :bare(read_later_minute(entry, minute))
+    :clock(time) if is_clock_time => :clock(read_later_clock_time(entry, time, last.entry.label))
+    :bare(_) => fail entry.expected("bare minutes, as the track's first point has")
+    :clock(_) => fail entry.expected("a clock time, as the track's first point has")
   }
-
-  When { written: entry.label, minute, zone: none }
 }
 
-fn read_clock_time(entry: Entry, before: When?) -> When {
-  last = before else return read_full_time(entry)
-  zone = last.zone else fail entry.expected("bare minutes, as the track's first point has")
+fn read_later_minute(entry: Entry, last: Int) -> Int {
+  minute = read_number(entry.label, entry.line)
+  if minute <= last {
+    fail entry.mistake("minute {minute} isn't later than minute {last}")
+  }
+
+  minute
+}
+
+fn read_later_clock_time(entry: Entry, last: ClockTime, last_written: Str) -> ClockTime {
   if entry.label.words().count() > 1 {
-    when = read_full_time(entry)
-    if when.minute <= last.minute {
-      fail entry.mistake("{entry.label} isn't later than {last.written}")
+    time = read_full_time(entry)
+    if time.minute <= last.minute {
+      fail entry.mistake("{entry.label} isn't later than {last_written}")
     }
 
-    return when
+    return time
   }
 
   time_of_day = parse_time_of_day(entry.label) else fail entry.expected(Fault.time.expected)
-  next = ClockTime { minute: last.minute, zone }.next(time_of_day) else fail entry.mistake(
-    "{entry.label} has to be later than {last.written} by less than 12 hours, or have a date and a zone"
+  last.next(time_of_day) else fail entry.mistake(
+    "{entry.label} has to be later than {last_written} by less than 12 hours, or have a date and a zone"
   )
-  When { written: entry.label, minute: next.minute, zone }
 }
 
-fn read_full_time(entry: Entry) -> When {
-  time = ClockTime.parse(entry.label) catch fault { fail entry.expected(fault.expected) }
-  When { written: entry.label, minute: time.minute, zone: time.zone }
-}
-
-fn read_track_point(entry: Entry, when: When) -> TrackPoint {
-  noun = if when.zone is none { "minute" } else { "time" }
-  [position] = entry.points else fail entry.mistake("a {noun} needs exactly one position")
-  TrackPoint { minute: when.minute, position }
+fn read_full_time(entry: Entry) -> ClockTime {
+  ClockTime.parse(entry.label) catch fault { fail entry.expected(fault.expected) }
 }
 
 fn describe_flaw(flaw: Flaw) -> Text {

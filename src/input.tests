@@ -6,17 +6,17 @@ import ./scenes {
 }
 import ./visits { visits }
 
-fn report(mistake: Mistake) -> Text {
+fn mistake_text(mistake: Mistake) -> Text {
   if mistake.line is some(line) { "{line}: {mistake.message}" } else { mistake.message }
 }
 
 fn places_error(text: Str) -> Text {
-  _ = read_places(text) catch mistake { return report(mistake) }
+  _ = read_places(text) catch mistake { return mistake_text(mistake) }
   "accepted"
 }
 
 fn forecast_error(text: Str) -> Text {
-  _ = read_forecast(text) catch mistake { return report(mistake) }
+  _ = read_forecast(text) catch mistake { return mistake_text(mistake) }
   "accepted"
 }
 
