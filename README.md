@@ -1,16 +1,42 @@
 # stormline
 
-Slides a drawn storm outline along its forecast track, and prints when it would reach and leave each
-town and road, and what has changed since the previous forecast. Contacts are solved with exact
-fractions. Arrivals round down and clearing times round up, and a place's visits are only joined if
-their printed intervals touch.
+Stormline is a command for forecasters, which works out when a storm would reach and leave each town
+and road. You give it the storm's drawn outline, its forecast track and the places ahead of it. It
+slides the outline along the track, without turning it, and prints a timetable. It can also say what
+has changed since the previous forecast.
 
-## Running it
+It finds every contact exactly, even one that falls between two track points. Working out a place's
+visits is proved right, as are the main rules for its changes. Most of reading the files and
+printing the report is only tested. "What's proved" and "What's only tested" below give the details,
+and "The limits" says where a report can mislead.
+
+## Making a timetable
+
+You need two files. The first lists the places, as examples/places.txt does:
+
+    # Kilometres east and north of the radar.
+    town Ashby: 14,10
+    town Brook End: 42,24
+    town Carlow: 60,14
+    town Dunmore: 95,30
+    town Eastwick: 50,-20
+    road Route 9: 70,-10 72,15 66,50
+
+The second is the forecast. This one, examples/latest.txt, gives the corners of the storm's outline,
+and then its position at minutes 15, 45 and 90:
+
+    # A squall line with a notch in its north end, drawn where it is at minute 15.
+    outline: 8,0 20,2 24,12 22,24 18,14 12,22 6,12
+    at 15: 15,10
+    at 45: 45,16
+    at 90: 85,20
+
+From the top of the project, build the program with the Stet compiler, and run it on those files:
 
     stet build
-    tmp/main examples/places.txt examples/latest.txt --previous examples/earlier.txt
+    tmp/main examples/places.txt examples/latest.txt
 
-This prints the following. Without `--previous`, it leaves out the changes.
+It prints:
 
     Forecast for minutes 15 to 90
 
@@ -27,6 +53,42 @@ This prints the following. Without `--previous`, it leaves out the changes.
     town  Dunmore
     town  Eastwick
 
+Each row is one visit, and Brook End has two because the storm's notch passes over it. Arrivals
+round down and clearing times round up, and a place's visits are only joined if their printed
+intervals touch. The storm includes its edge, so a graze that lasts an instant is a visit. A road is
+reached while any part of it is under the storm.
+
+Nothing is assumed outside the track's minutes. `<=15` means that the storm is already over Ashby
+when the track starts, so its arrival isn't known. `>=90` under Clears would mean that the storm is
+still there when the track ends.
+
+The command exits with 1 for a mistake in a file, 2 for a wrong command line or a file that can't be
+read as UTF-8 text, and 3 if its output was lost. If a file isn't UTF-8, the message names the first
+line with a wrong byte, even if that's a comment.
+
+## Writing the files
+
+The places file has a line for each town and road. A name is everything up to the colon. A town has
+one point, and a road has two or more.
+
+A forecast has one outline, and two or more track points in order of their minutes. Draw the outline
+on the map, where the storm is at the first track point. It isn't a shape around 0,0, unless the
+storm starts there. It moves as the track does, at a steady speed from each point to the next. An
+outline that crosses or touches itself is refused, since that's likely to be two corners in the
+wrong order, which would leave towns out without a word.
+
+Positions and minutes are whole numbers of up to 64 bits, on a flat map in any one unit. Blank lines
+and lines that start with `#` are skipped.
+
+## Comparing with the previous forecast
+
+Nothing is saved between runs, so name the previous forecast's file with `--previous`. Its timetable
+is worked out again for today's places. In bare minutes, it has to count from the same zero.
+
+    tmp/main examples/places.txt examples/latest.txt --previous examples/earlier.txt
+
+The timetable is the same as in the first example, and is followed by:
+
     Changes from the previous forecast (minutes 0 to 90)
     Kind  Place      Was       Now         Change
     town  Ashby      5 to 25   <=15 to 23  clears 2 min earlier
@@ -37,96 +99,15 @@ This prints the following. Without `--previous`, it leaves out the changes.
     road  Route 9    69 to 90  64 to 85    arrives 5 min earlier
                                            clears 5 min earlier
 
-`>=90` under Clears would mean that the storm is still there when the track ends, at minute 90. If a
-mark is printed under Was, and the timetable hasn't explained it, the report ends by explaining it
-for the previous track.
-
-It exits with 1 for a mistake in a file, 2 for a wrong command line or a file that can't be read as
-UTF-8 text, and 3 if its output was lost. If a file isn't UTF-8, the message names the first line
-with a wrong byte, even if that's a comment.
-
-## The files
-
-The places file has a line for each town and road. A name is everything up to the colon.
-
-    town Brook End: 42,24
-    road Route 9: 70,-10 72,15 66,50
-
-A forecast has one outline, and two or more track points in order of their minutes.
-
-    outline: 8,0 20,2 24,12 22,24 18,14 12,22 6,12
-    at 15: 15,10
-    at 45: 45,16
-
-Draw the outline on the map, where the storm is at the first track point. It moves as the track
-does, at a steady speed from each point to the next. Positions and minutes are whole numbers of up
-to 64 bits, on a flat map in any one unit. Blank lines and lines that start with `#` are skipped.
-
-## Clock times
-
-A track's points are either all in bare minutes, as above, or all in clock times.
-
-    at 2027-06-14 23:30 UTC-05:00: 15,10
-    at 00:10: 45,16
-
-- A **full time** has a date, a time and a zone, with spaces between. The first point needs one. Any
-  later point may have one, in any zone, as when the clocks change. It has to be a later instant
-  than the point before.
-- A **short time** is the next such time after the point before, in that point's zone. It has to be
-  less than 12 hours later, so 14:20 after 14:30 is refused, and isn't taken for tomorrow.
-- Dates are real Gregorian dates in the years 1900 to 2999. Times run from 00:00 to 23:59. A zone is
-  `UTC`, `UTC+HH:MM` or `UTC-HH:MM`, from UTC-12:00 to UTC+14:00. All have exactly the digits shown.
-
-The time still needs a colon after it: `at 14:30,5` means minute 14, at position 30,5.
-
-The whole report is in the zone of the new forecast's first point, or the one that `--zone` gives.
-The computer's own clock and zone play no part. Here are the forecasts from above again, with the
-latest written in UTC and the earlier one in local time.
-
-    tmp/main examples/places.txt examples/latest-clock.txt \
-      --previous examples/earlier-clock.txt --zone UTC-05:00
-
-This prints:
-
-    Forecast for 2027-06-14 23:30 to 2027-06-15 00:45 UTC-05:00
-
-     Arrives    Clears  Kind  Place      Visit
-     <=23:30     23:38  town  Ashby      1 of 1
-       23:49     23:52  town  Brook End  1 of 2
-       23:57  00:03+1d  town  Brook End  2 of 2
-    00:08+1d  00:26+1d  town  Carlow     1 of 1
-    00:19+1d  00:40+1d  road  Route 9    1 of 1
-
-    <= The storm is already there when the track starts.
-
-    Not reached by 00:45+1d
-    town  Dunmore
-    town  Eastwick
-
-    Changes from the previous forecast (23:15 to 00:45+1d)
-    Kind  Place      Was                   Now                   Change
-    town  Ashby      23:20 to 23:40        <=23:30 to 23:38      clears 2 min earlier
-    town  Brook End  none                  23:49 to 23:52        newly in the path
-                                           23:57 to 00:03+1d
-    town  Carlow     00:12+1d to 00:31+1d  00:08+1d to 00:26+1d  arrives 4 min earlier
-                                                                 clears 5 min earlier
-    road  Route 9    00:24+1d to 00:45+1d  00:19+1d to 00:40+1d  arrives 5 min earlier
-                                                                 clears 5 min earlier
-
-A time that isn't on the heading's first date is followed by the difference in days, as in
-`00:03+1d` or `23:50-1d`. Midnight is 00:00 of the day that it begins. Visits are rounded, joined,
-ordered and compared by their instants, whatever zone or day each forecast was written in. Where the
-changes below say "minute N", these reports give just the time. Shifts stay in minutes.
-
-Both forecasts have to be of one kind. If they aren't, that's a mistake at the previous forecast's
-first track point. `--zone` with forecasts in bare minutes is a wrong command line, if the files
-have no mistake.
+Changes compare printed times: the first arrival, the last clearing, the number of visits, and the
+breaks between them. A place with no change isn't listed. If a `<=` or `>=` is printed under Was,
+and the timetable hasn't explained it, the report ends by explaining it for the previous track.
 
 ## Reading the changes
 
-Changes compare printed times. An old visit that's marked **(past)** is taken to have been over when
-the new track starts, and isn't compared with the new visits. Usually that's because it was due to
-clear by then. That alone isn't a change, so it only shows if its place is listed for another reason.
+**A past visit.** An old visit that's marked **(past)** is taken to have been over when the new
+track starts, and isn't compared with the new visits. Usually that's because it was due to clear by
+then. That alone isn't a change, so it only shows if its place is listed for another reason.
 
 **The wrong previous forecast.** If the previous track doesn't include the new track's first minute,
 as when the files are swapped or one is yesterday's, one of these goes directly above "Changes from"
@@ -182,27 +163,6 @@ An old clearing at N itself earns no such line. It's also left out if the place 
 - It's told "now not reached by minute N".
 - Its last new clearing is marked `>=`, so it's told "clearing time isn't known".
 
-**The limits.** The program doesn't know what the storm did before the new track starts, so near
-that minute it may pair the wrong visits. The Was and Now columns are what to trust. For example, a
-track that starts in a break which the old timetable rounded shut reports a later arrival, though
-the storm is the same. And if a past visit lingers while another is still to come, the lingering one
-is compared with that other, and the storm is said to arrive earlier.
-
-Nor does it know what a storm does after its track ends, so it can also mislead when the two tracks
-end at different minutes:
-
-- An old visit that's beyond the new track is still compared if there's a new visit left to pair it
-  with. So if an earlier visit splits in two or lingers, the storm is said to clear much earlier.
-- A storm that was due, but is so slow that it hasn't arrived when the new track ends, gives "now
-  clear".
-- A track that ends in a break which the old timetable rounded shut reports an earlier clearing.
-- If a place's old visits are all past, a further one that only the longer new track shows is taken
-  for a late storm.
-
-In the first three, the place also gets one of the warnings above if its last old clearing is later
-than N. If that was at N or before, it may get no warning. For example, a town that was 10 to 20,
-and that a slow storm hasn't reached on a track from 11 to 20, is told only "now clear".
-
 ## Leaving out small changes
 
 `--tolerance MINUTES` leaves the places that have barely moved out of the changes, and counts them.
@@ -231,7 +191,95 @@ follows the heading. "No changes" still means that there are none at all.
 MINUTES is a whole number from 0 to 60, with either kind of time. Anything else, or `--tolerance`
 without `--previous`, is a wrong command line, whatever the files hold.
 
-## What the input can't settle
+## Clock times
+
+A track's points are either all in bare minutes, as above, or all in clock times, as here:
+
+    at 2027-06-14 23:30 UTC-05:00: 15,10
+    at 00:10: 45,16
+
+- A **full time** has a date, a time and a zone, with spaces between. The first point needs one. Any
+  later point may have one, in any zone, as when the clocks change. It has to be a later instant
+  than the point before.
+- A **short time** is the next such time after the point before, in that point's zone. It has to be
+  less than 12 hours later, so 14:20 after 14:30 is refused, and isn't taken for tomorrow.
+- Dates are real Gregorian dates in the years 1900 to 2999. Times run from 00:00 to 23:59. A zone is
+  `UTC`, `UTC+HH:MM` or `UTC-HH:MM`, from UTC-12:00 to UTC+14:00. All have exactly the digits shown.
+
+The time still needs a colon after it: `at 14:30,5` means minute 14, at position 30,5.
+
+The whole report is in the zone of the new forecast's first point, or the one that `--zone` gives.
+The computer's own clock and zone play no part. Here are the forecasts from above again, with the
+latest written in UTC and the earlier one in local time.
+
+    tmp/main examples/places.txt examples/latest-clock.txt \
+      --previous examples/earlier-clock.txt --zone UTC-05:00
+
+This prints:
+
+    Forecast for 2027-06-14 23:30 to 2027-06-15 00:45 UTC-05:00
+
+     Arrives    Clears  Kind  Place      Visit
+     <=23:30     23:38  town  Ashby      1 of 1
+       23:49     23:52  town  Brook End  1 of 2
+       23:57  00:03+1d  town  Brook End  2 of 2
+    00:08+1d  00:26+1d  town  Carlow     1 of 1
+    00:19+1d  00:40+1d  road  Route 9    1 of 1
+
+    <= The storm is already there when the track starts.
+
+    Not reached by 00:45+1d
+    town  Dunmore
+    town  Eastwick
+
+    Changes from the previous forecast (23:15 to 00:45+1d)
+    Kind  Place      Was                   Now                   Change
+    town  Ashby      23:20 to 23:40        <=23:30 to 23:38      clears 2 min earlier
+    town  Brook End  none                  23:49 to 23:52        newly in the path
+                                           23:57 to 00:03+1d
+    town  Carlow     00:12+1d to 00:31+1d  00:08+1d to 00:26+1d  arrives 4 min earlier
+                                                                 clears 5 min earlier
+    road  Route 9    00:24+1d to 00:45+1d  00:19+1d to 00:40+1d  arrives 5 min earlier
+                                                                 clears 5 min earlier
+
+A time that isn't on the heading's first date is followed by the difference in days, as in
+`00:03+1d` or `23:50-1d`. Midnight is 00:00 of the day that it begins. Visits are rounded, joined,
+ordered and compared by their instants, whatever zone or day each forecast was written in. Where the
+changes above say "minute N", these reports give just the time. Shifts stay in minutes.
+
+Both forecasts have to be of one kind. If they aren't, that's a mistake at the previous forecast's
+first track point. `--zone` with forecasts in bare minutes is a wrong command line, if the files
+have no mistake.
+
+## The limits
+
+The program doesn't know what the storm did before the new track starts, so near that minute it may
+pair the wrong visits. The Was and Now columns are what to trust. For example, a track that starts
+in a break which the old timetable rounded shut reports a later arrival, though the storm is the
+same. And if a past visit lingers while another is still to come, the lingering one is compared with
+that other, and the storm is said to arrive earlier.
+
+Nor does it know what a storm does after its track ends, so it can also mislead when the two tracks
+end at different minutes:
+
+- An old visit that's beyond the new track is still compared if there's a new visit left to pair it
+  with. So if an earlier visit splits in two or lingers, the storm is said to clear much earlier.
+- A storm that was due, but is so slow that it hasn't arrived when the new track ends, gives "now
+  clear".
+- A track that ends in a break which the old timetable rounded shut reports an earlier clearing.
+- If a place's old visits are all past, a further one that only the longer new track shows is taken
+  for a late storm.
+
+In the first three, the place also gets one of the warnings under "A track that ends too soon" if
+its last old clearing is later than the new track's last minute, N. If that was at N or before, it
+may get no warning. For example, a town that was 10 to 20, and that a slow storm hasn't reached on a
+track from 11 to 20, is told only "now clear". If that track runs from 21 to 30, the old visit is
+past, and the town is told nothing.
+
+A place whose number of visits changes gets no lines for its breaks. So a storm that comes back
+early there shows only as, say, "3 visits instead of 2", and in the Was and Now columns.
+
+Some other things can't be settled from the input:
 
 - A storm that has already crossed a place can read as "now not reached". A town that was 10 to 20
   is told that if the storm has sped up, and is beyond it when the new track starts at minute 9.
@@ -327,26 +375,46 @@ src/proofs/clock.stet says what a written or printed time means.
 
 ## What's only tested
 
-Most of these are compared with slow models that use none of the program's code.
+The rest is tested and not proved. Most of it is compared with slow models that use none of the
+program's code.
 
-- The printed text, and that each place is printed with its own visits and changes. Whole reports
-  for random storms and places are compared with a model's, to the letter.
-- That each mark in a report is explained, and only once.
-- Exactly when a visit is past, and the other changes that give no shift in minutes. That model has
-  those rules too, and those for an early and a late storm are tried on timetables reissued minute
-  by minute.
-- That each name, point and minute is read as it's written, that every mistake is refused, and that
-  a refusal names a line that's wrong. Random untidy and mistyped files are compared with a model.
-- That tracks written in random zones, and printed in another, give the model's report for the same
-  bare minutes. That every right track in clock times is accepted, and when `--zone` is refused.
-- Whole reports with a tolerance, against the model's in both kinds of time, and when `--tolerance`
+- The printed text is right, and each place is printed with its own visits and changes. Whole
+  reports for random storms and places are compared with a model's, to the letter.
+- Each mark in a report is explained, and only once.
+- The right visits are past, and the other changes that give no shift in minutes are right. That
+  model has those rules too, and those for an early and a late storm are tried on timetables
+  reissued minute by minute.
+- Each name, point and minute is read as it's written, every mistake is refused, and a refusal names
+  a line that's wrong. Random untidy and mistyped files are compared with a model.
+- Tracks that are written in random zones, and printed in another, give the model's report for the
+  same bare minutes. Every right track in clock times is accepted, and a wrong `--zone` is refused.
+- Whole reports with a tolerance match the model's in both kinds of time, and a wrong `--tolerance`
   is refused.
-- Which line is named when a file isn't UTF-8, on random files with each kind of wrong byte.
-- That no kind of line break hides a line, and that names which look the same count as the same.
-- That an outline is refused just when it touches itself.
-- That nothing panics, on damaged files and on the largest numbers.
-- A large run, with 100,000 visits from an outline of 4,002 corners, in both kinds of time. Another
-  has a tolerance, and 100,000 towns.
-- That large jobs take seconds and not minutes. A storm of 1,000 corners crosses 1,000 roads of 200
+- The right line is named when a file isn't UTF-8, on random files with each kind of wrong byte.
+- No kind of line break hides a line, and names that look the same count as the same.
+- An outline is refused just when it touches itself.
+- Nothing panics, on damaged files and on the largest numbers.
+- A large run, with 100,000 visits from an outline of 4,002 corners, is right in both kinds of time.
+  So is another with a tolerance, and 100,000 towns.
+- Large jobs take seconds and not minutes. A storm of 1,000 corners crosses 1,000 roads of 200
   points, and 50,000 towns, both on a slow track of 577 points and on one long leg in each of six
   directions.
+
+## Changing the program
+
+Run `stet prove --thorough` to check the proofs, and `stet test --thorough --scripts` to run every
+test. NOTES.md has the rules that must always hold.
+
+A run starts in src/main.stet, and goes through these steps:
+
+1. src/input.stet reads the files.
+2. src/visits.stet finds each place's visits. src/rejections.stet quickly rules out what's far away,
+   and src/contact.stet solves the rest exactly.
+3. src/comparison.stet chooses the places to list as changed, using src/changes.stet and
+   src/tolerance.stet.
+4. src/report.stet lays out what's printed.
+
+A module's tests are beside it. The tests of the whole command are in src/main.tests and
+src/command/, by topic, and the scripts in test/ run the built program on large jobs. The slow
+models, in src/model*.tests, and some spec functions look like copies of the code that they check.
+Keep them separate, since one slip would otherwise change both.
