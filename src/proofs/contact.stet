@@ -78,9 +78,9 @@ proof fn meeting_leaves_no_gap(meeting: Meeting, edge: Segment, slide: Slide, fi
   require meeting.happens(edge, slide, fixed)
   claim shows_no_gap(meeting.instant(), edge, slide, fixed)
 
-  // A shared point is in both shadows, on any axis.
+  // A shared point is in both shadows on any axis, so that goes for each of the four.
   meeting_overlaps_shadows(edge.normal(), meeting, edge, slide, fixed)
   meeting_overlaps_shadows(fixed.normal(), meeting, edge, slide, fixed)
-  meeting_overlaps_shadows(east, meeting, edge, slide, fixed)
-  meeting_overlaps_shadows(north, meeting, edge, slide, fixed)
+  meeting_overlaps_shadows(east, meeting, edge, slide, fixed)   // the overlap from west to east
+  meeting_overlaps_shadows(north, meeting, edge, slide, fixed)  // and from south to north
 }
